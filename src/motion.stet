@@ -1,0 +1,32 @@
+// How a value changes over one day.
+import ./day
+
+// `spline` is the timing curve, as SVG writes it.
+pub table Ease | spline: Str {
+  steady       | "0 0 1 1"
+  smooth       | ".45 0 .3 1"
+  settling     | ".25 0 .15 1"
+}
+
+// `ease` is how the value gets here from the keyframe before.
+pub data Keyframe<T> { ms: Int, value: T, ease: Ease = :steady }
+
+pub data Track<T> { frames: List<Keyframe<T>> }
+  where frames.size >= 2 and frames[0].ms == 0 and frames[frames.size - 1].ms == day.length_ms,
+    every i in 1..frames.size { frames[i - 1].ms < frames[i].ms }
+
+// Spreads the values evenly over the day, from its first moment to its last.
+pub fn evenly<T: Copy>(values: [T]) -> Track<T> {
+  require values.size >= 2
+
+  var frames = List<Keyframe<T>>()
+  for i, value in values {
+    frames.push(Keyframe { ms: i * day.length_ms / (values.size - 1), value })
+  }
+
+  Track { frames }
+}
+
+pub fn Track.values<T: Copy>(self) -> List<T> { @frames.map(frame => frame.value) }
+
+expect evenly([5, 6, 7]).frames.map(frame => frame.ms) == [0, 30_000, 60_000]
