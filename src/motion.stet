@@ -29,4 +29,13 @@ pub fn evenly<T: Copy>(values: [T]) -> Track<T> {
 
 pub fn Track.values<T: Copy>(self) -> List<T> { @frames.map(frame => frame.value) }
 
+// Whether the track runs steadily through keyframes that are evenly spaced.
+pub fn Track.is_even(self) -> Bool {
+  for i, frame in @frames {
+    if frame.ease != :steady or frame.ms * (@frames.size - 1) != i * day.length_ms { return false }
+  }
+
+  true
+}
+
 expect evenly([5, 6, 7]).frames.map(frame => frame.ms) == [0, 30_000, 60_000]

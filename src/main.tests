@@ -1,0 +1,32 @@
+import server/scenarios { CommandResult, read_file, run_command }
+
+fn with_tool(scene: fn()) { scenarios.run(main, autostart: false, scene) }
+
+test "prints a cloth, or saves the same one" with scenarios {
+  with_tool(() => {
+    printed = run_command("--seed 7")
+    expect printed.exit_code == 0 and printed.stderr == ""
+    expect printed.stdout.starts_with("<svg ") and printed.stdout.ends_with("</svg>\n")
+    expect printed.stdout.contains("no. 7</title>")
+    expect run_command("--seed 7 --out cloth.svg") == CommandResult {}
+    expect read_file("cloth.svg") == printed.stdout
+  })
+}
+
+test "refuses a wrong command line" with scenarios {
+  with_tool(() => {
+    for arguments in ["--seed -1", "--seed sand", "-s 18446744073709551616", "-r 0", "-r 17", "x"] {
+      refused = run_command(arguments)
+      expect refused.exit_code == 2 and refused.stdout == "" and refused.stderr != ""
+    }
+  })
+}
+
+test "says so when it can't save" with scenarios {
+  with_tool(() => {
+    expect run_command("--out nowhere/cloth.svg") == CommandResult {
+      exit_code: 1,
+      stderr: "dunes: \"nowhere/cloth.svg\": no such file or folder\n",
+    }
+  })
+}

@@ -1,0 +1,105 @@
+// Writes a cloth as SVG. It's animated by SMIL and has no script, so it also plays as an image.
+// This is plain text because an Html template refuses data in an animation's `values`. Only
+// numbers and the program's own words go in, so nothing needs escaping.
+import ./cloth { Cloth }
+import ./day
+import ./figure { Figure, Paint }
+import ./geometry { Line, Point }
+import ./motion { Track }
+import ./palette { Palette }
+import ./yardage { Repeats }
+
+// Coordinates are written as whole tenths, which is short and lets relative steps add up exactly.
+const tenths = 10
+
+pub fn document(cloth: Cloth, repeats: Repeats) -> Text {
+  width = repeats * yardage.width * tenths
+  height = repeats * yardage.height * tenths
+  mirror = if cloth.is_mirrored { " transform='matrix(-1 0 0 1 {width} 0)'" } else { "" }
+  var out = """
+    <svg xmlns='http://www.w3.org/2000/svg' width='1200' height='800' viewBox='0 0 {width} {height}'>
+    <title>An Hour Behind the Dunes, no. {cloth.seed}</title>
+    <rect width='{width}' height='{height}' fill='#{cloth.palette.color(:cotton)}'/>
+    <g stroke-linecap='round' stroke-linejoin='round'{mirror}>
+
+    """
+
+  for id, stamp in cloth.stamps {
+    out.add("<defs><g id='s{id}'>{element(stamp.figure, cloth.palette)}</g></defs>\n")
+    for (x, y) in stamp.offsets(repeats) {
+      out.add("<use href='#s{id}' x='{x * tenths}' y='{y * tenths}'/>\n")
+    }
+  }
+
+  out + "</g>\n</svg>\n"
+}
+
+fn element(figure: Figure, palette: Palette) -> Text {
+  match figure {
+    :mark(lines, paint) => "<path {attributes(paint, palette)} d='{lines.map(path).join("")}'/>"
+    :group(parts) => parts.map(part => element(part, palette)).join("\n")
+    :placed(pose, inner) => {
+      transform = "translate({pair(pose.at)}) rotate({decimal(pose.angle)})"
+      "<g transform='{transform}'>{element(inner, palette)}</g>"
+    }
+    :sliding(track, inner) => moving("translate", track, element(inner, palette), pair)
+    :turning(track, inner) => moving("rotate", track, element(inner, palette), decimal)
+  }
+}
+
+fn attributes(paint: Paint, palette: Palette) -> Text {
+  match paint {
+    :fill(dye) => "fill='#{palette.color(dye)}'"
+    :stroke(dye, width) => stroke(palette.color(dye), width)
+    :dots(dye, width, pitch) =>
+      "{stroke(palette.color(dye), width)} stroke-dasharray='0 {units(pitch)}'"
+  }
+}
+
+fn stroke(color: Str, width: F64) -> Text {
+  "fill='none' stroke='#{color}' stroke-width='{units(width)}'"
+}
+
+// The first value is also the plain transform, for viewers that don't animate.
+fn moving<T: Copy>(kind: Str, track: Track<T>, content: Str, show: fn(T) -> Text) -> Text {
+  values = track.values().map(value => show(value))
+  animation = "type='{kind}' {timing(track)} values='{values.join(";")}'"
+  "<g transform='{kind}({values[0]})'><animateTransform attributeName='transform' {animation}/>\n"
+    + "{content}</g>"
+}
+
+fn timing<T>(track: Track<T>) -> Text {
+  var out = "dur='{day.length_ms / 1000}s' repeatCount='indefinite'"
+  if track.is_even() { return out }
+
+  times = track.frames.map(frame => fraction_of_day(frame.ms))
+  splines = track.frames[1..].map(frame => frame.ease.spline)
+  out + " calcMode='spline' keyTimes='{times.join(";")}' keySplines='{splines.join(";")}'"
+}
+
+fn fraction_of_day(ms: Int) -> Text { "{F64(ms * 100_000 / day.length_ms) / 100_000}" }
+
+fn path(points: Line) -> Text {
+  var out = "", x = 0, y = 0
+  for i, at in points {
+    command = match i {
+      0 => "M"
+      1 => "l"
+      else => " "
+    }
+
+    out.add("{command}{units(at.x) - x} {units(at.y) - y}")
+    x = units(at.x)
+    y = units(at.y)
+  }
+
+  out
+}
+
+fn pair(at: Point) -> Text { "{units(at.x)} {units(at.y)}" }
+
+fn decimal(number: F64) -> Text { number.to_fixed(1) }
+
+fn units(length: F64) -> Int {
+  (length * F64(tenths) + 0.5).floor().to_int() else panic("a coordinate is finite")
+}

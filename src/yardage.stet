@@ -1,0 +1,50 @@
+// The repeat. Nothing is cut off at its edges: each figure is stamped again and again, across and
+// down, wherever it could show, so what leaves by one edge comes in by the other.
+import ./figure { Figure }
+
+// The dunes repeat three times across the cloth. The caravan and the oasis come once.
+pub const spans = 3
+pub const span = 600
+pub const width = spans * span
+pub const height = 1200
+
+// How many repeats are shown each way.
+pub type Repeats = Int where 1 <= it <= 16
+
+// How far apart a figure's impressions are, across the cloth.
+pub table Pitch | distance: Int {
+  each_span     | span
+  each_repeat   | width
+}
+
+pub data Stamp { figure: Figure, pitch: Pitch }
+
+type Coordinate = Int where -100_000 <= it <= 100_000
+type Distance = Int where 1 <= it <= 100_000
+
+// Numbers the first and last impressions of `low..=high` that touch `0..=extent`.
+fn impressions(low: Coordinate, high: Coordinate, pitch: Distance, extent: Distance) -> (Int, Int) {
+  claim every n: Int {
+    (result.0 <= n <= result.1) == (high + n * pitch >= 0 and low + n * pitch <= extent)
+  }
+
+  (-high.floor_div(pitch), (extent - low).floor_div(pitch))
+}
+
+fn whole(x: F64) -> Int { x.to_int() else panic("a figure's bounds are finite") }
+
+// Returns each offset at which the stamp shows at some time of day.
+pub fn Stamp.offsets(self, repeats: Repeats) -> List<(Int, Int)> {
+  bounds = @figure.bounds()
+  (left, right) = (whole(bounds.low.x.floor()), whole(bounds.high.x.ceil()))
+  (top, bottom) = (whole(bounds.low.y.floor()), whole(bounds.high.y.ceil()))
+  columns = impressions(left, right, @pitch.distance, repeats * width)
+  rows = impressions(top, bottom, height, repeats * height)
+
+  var offsets = List<(Int, Int)>()
+  for row in rows.0..=rows.1 {
+    for column in columns.0..=columns.1 { offsets.push((column * @pitch.distance, row * height)) }
+  }
+
+  offsets
+}
