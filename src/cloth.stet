@@ -1,6 +1,9 @@
 // Designs a whole cloth from a seed.
 import random
+import ./chance
+import ./dunes { Row }
 import ./palette { Palette }
+import ./road { Road }
 import ./yardage { Stamp }
 
 // Everything is designed for a wind that blows to the right. On a mirrored cloth it blows left.
@@ -9,7 +12,13 @@ pub data Cloth { seed: u64, palette: Palette, is_mirrored: Bool, stamps: List<St
 
 pub fn Cloth.new(seed: u64) -> Cloth {
   var rng = random.new(seed)
-  palette = Palette.all[rng.below(Palette.all.size)]
+  palette = chance.pick(edit rng, Palette.all)
   is_mirrored = rng.chance(0.5)
-  Cloth { seed, palette, is_mirrored, stamps: [] }
+  great = Row(edit rng, :great)
+  road = Road(edit rng)
+  middle = Row(edit rng, :middle)
+  near = Row(edit rng, :near)
+
+  stamps = great.stamps() + road.stamps() + middle.stamps() + near.stamps()
+  Cloth { seed, palette, is_mirrored, stamps }
 }

@@ -36,12 +36,12 @@ fn Drift.station(self, hour: Hour) -> Station {
   Station { x: hour * @laps * (yardage.span / day.hours) + x, y }
 }
 
-proof fn dunes_advance_every_hour(drift: Drift, hour: Hour) {
+pub proof fn dunes_advance_every_hour(drift: Drift, hour: Hour) {
   require hour < day.hours
   claim drift.station(hour + 1).x > drift.station(hour).x
 }
 
-proof fn a_day_moves_dunes_by_whole_spans(drift: Drift, hour: Hour) {
+pub proof fn a_day_moves_dunes_by_whole_spans(drift: Drift, hour: Hour) {
   require hour <= day.hours
   claim drift.station(hour + day.hours).x == drift.station(hour).x + drift.laps * yardage.span
   claim drift.station(hour + day.hours).y == drift.station(hour).y

@@ -17,6 +17,23 @@ pub fn Point.turned(self, angle: F64) -> Point {
 
 pub fn line(points: [(F64, F64)]) -> Line { points.map(((x, y)) => point(x, y)) }
 
+pub fn mix(from: Point, to: Point, share: F64) -> Point { from + (to - from) * share }
+
+// Joins the points that `at` gives as its argument goes from 0 to 1.
+pub fn traced(steps: Size, at: fn(F64) -> Point) -> Line {
+  List.filled_by(steps + 1, i => at(F64(i) / F64(steps)))
+}
+
+// A cubic Bézier curve.
+pub data Curve { from: Point, pull: Point, push: Point, to: Point }
+
+pub fn Curve.at(self, t: F64) -> Point {
+  u = 1 - t
+  @from * (u * u * u) + @pull * (3 * u * u * t) + @push * (3 * u * t * t) + @to * (t * t * t)
+}
+
+pub fn Curve.line(self) -> Line { traced(24, t => @at(t)) }
+
 // Where a rigid shape lies: it's turned about its own origin, and that is put at `at`.
 pub data Pose { at: Point, angle: F64 = 0.0 }
 
