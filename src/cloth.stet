@@ -1,5 +1,6 @@
 // Designs a whole cloth from a seed.
 import random
+import ./caravan
 import ./chance
 import ./dunes { Row }
 import ./palette { Palette }
@@ -18,7 +19,9 @@ pub fn Cloth.new(seed: u64) -> Cloth {
   road = Road(edit rng)
   middle = Row(edit rng, :middle)
   near = Row(edit rng, :near)
+  camels = caravan.muster(edit rng, road)
 
-  stamps = great.stamps() + road.stamps() + middle.stamps() + near.stamps()
+  stamps =
+    great.stamps() + road.stamps() + middle.stamps() + near.stamps() + caravan.stamps(camels, road)
   Cloth { seed, palette, is_mirrored, stamps }
 }

@@ -24,6 +24,25 @@ pub fn traced(steps: Size, at: fn(F64) -> Point) -> Line {
   List.filled_by(steps + 1, i => at(F64(i) / F64(steps)))
 }
 
+pub fn circle(center: Point, radius: F64) -> Line {
+  traced(20, t => center + point(0, -radius).turned(360 * t))
+}
+
+// Rounds off a closed outline, by cutting its corners three times.
+pub fn rounded(take outline: Line) -> Line {
+  for _ in 0..3 {
+    var cut = Line()
+    for i, corner in outline {
+      next = outline[(i + 1) % outline.size]
+      cut.extend([mix(corner, next, 0.25), mix(corner, next, 0.75)])
+    }
+
+    outline = cut
+  }
+
+  outline
+}
+
 // A cubic Bézier curve.
 pub data Curve { from: Point, pull: Point, push: Point, to: Point }
 

@@ -44,6 +44,12 @@ fn element(figure: Figure, palette: Palette) -> Text {
     }
     :sliding(track, inner) => moving("translate", track, element(inner, palette), pair)
     :turning(track, inner) => moving("rotate", track, element(inner, palette), decimal)
+    :flipping(track, inner) => moving("scale", track, element(inner, palette), x => "{x} 1")
+    :bending(track, paint) => {
+      shapes = track.values().map(path)
+      animation = "<animate attributeName='d' {timing(track)} values='{shapes.join(";")}'/>"
+      "<path {attributes(paint, palette)} d='{shapes[0]}'>{animation}</path>"
+    }
   }
 }
 

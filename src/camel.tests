@@ -1,0 +1,26 @@
+import random
+import ./gait { Gait }
+
+test "a planted foot is drawn on the crest, and doesn't move" (
+  seed: u64,
+  pace: Gait,
+  start: u8,
+  leg: Leg,
+) {
+  var rng = random.new(seed)
+  sand = Road(edit rng)
+  role: Role = if pace == :toddle { :calf } else { :bearer(:jars, :rose, :green) }
+  beast = Camel { walker: Walker { gait: pace, start }, role }
+  for tick in 0..gait.ticks {
+    sole = copy beast.leg(sand, leg, tick)[..2]
+    if beast.walker.foot(leg, tick).aloft > 0 {
+      expect sole.all(at => at.y < sand.ground(at.x).y)
+      continue
+    }
+
+    expect sole.all(at => at == sand.ground(at.x))
+    if beast.walker.foot(leg, tick + 1).aloft == 0 {
+      expect beast.leg(sand, leg, tick + 1)[..2] == sole
+    }
+  }
+}
