@@ -2,7 +2,10 @@
 import random
 import ./caravan
 import ./chance
+import ./cuts { Hand }
 import ./dunes { Row }
+import ./oasis
+import ./patches
 import ./palette { Palette }
 import ./road { Road }
 import ./yardage { Stamp }
@@ -20,8 +23,14 @@ pub fn Cloth.new(seed: u64) -> Cloth {
   middle = Row(edit rng, :middle)
   near = Row(edit rng, :near)
   camels = caravan.muster(edit rng, road)
+  hand = Hand(edit rng)
+  pieces = oasis.lay_out(edit rng, road)
 
-  stamps =
-    great.stamps() + road.stamps() + middle.stamps() + near.stamps() + caravan.stamps(camels, road)
+  stamps = great.stamps()
+    + road.stamps()
+    + middle.stamps()
+    + near.stamps()
+    + caravan.stamps(camels, road)
+    + pieces.map(piece => patches.stamp(piece, hand))
   Cloth { seed, palette, is_mirrored, stamps }
 }

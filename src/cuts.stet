@@ -51,18 +51,18 @@ pub fn Hand.outline(self, cut: Cut) -> Line {
     :date => circle(point(0, 0), 8)
     :brick => oblong(42, 42)
     :spike => line([(0, -13), (7.5, 12), (-7.5, 12)])
-    :narrow_gore => gore(66, 10)
-    :wide_gore => gore(46, 20)
+    :narrow_gore => gore(66, 8.6)
+    :wide_gore => gore(46, 17.5)
     :great_disk => circle(point(0, 0), 32)
     :great_square => oblong(64, 64)
     :disk => circle(point(0, 0), 22)
     :square => oblong(44, 44)
-    :ray => line([(-1.5, 0), (-5.5, -76), (5.5, -76), (1.5, 0)])
+    :ray => line([(-1.4, 0), (-3.2, -62), (0, -84), (3.2, -62), (1.4, 0)])
     :stone => line([(-8, -8), (8, -8), (11, 0), (8, 8), (-8, 8), (-11, 0)])
     :rod => oblong(9, 30)
     :bead => circle(point(0, 0), 4)
     :stud => oblong(19, 25)
-    :ripple => rounded(line([(-44, 0), (-20, -8), (20, -8), (44, 0), (20, 8), (-20, 8)]))
+    :ripple => rounded(line([(-44, 0), (-14, -7), (14, -7), (44, 0), (14, 7), (-14, 7)]))
   }
 }
 
