@@ -5,6 +5,7 @@ import ./chance
 import ./cuts { Hand }
 import ./dunes { Row }
 import ./oasis
+import ./ornament { Ornament }
 import ./patches
 import ./palette { Palette }
 import ./road { Road }
@@ -25,12 +26,15 @@ pub fn Cloth.new(seed: u64) -> Cloth {
   camels = caravan.muster(edit rng, road)
   hand = Hand(edit rng)
   pieces = oasis.lay_out(edit rng, road)
+  design = Ornament(edit rng, great.drift, road)
+  loose = patches.scatter(pieces, design)
 
-  stamps = great.stamps()
-    + road.stamps()
-    + middle.stamps()
-    + near.stamps()
-    + caravan.stamps(camels, road)
-    + pieces.map(piece => patches.stamp(piece, hand))
+  var stamps = great.stamps() + road.stamps() + middle.stamps() + near.stamps()
+  stamps.push(design.medallions())
+  stamps += ornament.Motif.all.map(motif => patches.outlines(loose, motif, design, hand))
+  stamps += caravan.stamps(camels, road)
+
+  // The patches come after the dunes and the camels, so that nothing hides them.
+  stamps += loose.map(patch => patch.stamp(hand))
   Cloth { seed, palette, is_mirrored, stamps }
 }

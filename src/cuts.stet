@@ -29,6 +29,8 @@ pub type Cut =
   | stud
   | ripple  // the pool
 
+pub const frond_length = 112.0
+
 pub type Leaf = smooth | toothed | lobed
 pub type Carving = lozenge | cross | ring | chevrons
 
@@ -90,7 +92,9 @@ fn gore(radius: F64, angle: F64) -> Line {
   traced(4, t => point(0, -radius).turned(angle * (t - 0.5))) + [point(0, 0)]
 }
 
-fn Hand.rib(self, side: F64, t: F64) -> Point { point(side * @bow * 4 * t * (1 - t), -112 * t) }
+fn Hand.rib(self, side: F64, t: F64) -> Point {
+  point(side * @bow * 4 * t * (1 - t), -frond_length * t)
+}
 
 fn Hand.frond(self, side: F64) -> Line { @frond_edge(side, 90) + @frond_edge(side, -90).reversed() }
 
