@@ -70,10 +70,10 @@ fn Camel.legs(self, road: Road, is_near: Bool) -> Figure {
   }))
 }
 
-fn Camel.sized(self, points: [(F64, F64)]) -> Line { line(points).map(at => at * @scale()) }
+fn sized(points: [(F64, F64)], scale: F64) -> Line { line(points).map(at => at * scale) }
 
-fn Camel.hide(self, corners: [(F64, F64)]) -> Figure {
-  :mark([rounded(@sized(corners))], :fill(:cotton))
+fn hide(corners: [(F64, F64)], scale: F64) -> Figure {
+  :mark([rounded(sized(corners, scale))], :fill(:cotton))
 }
 
 const torso: List<(F64, F64)> = [
@@ -129,16 +129,18 @@ const skull: List<(F64, F64)> = [
 
 const ear: List<(F64, F64)> = [(-7, -2), (-13, -15), (-11, -16), (1, -7)]
 
+// A calf's head is large for its body, which also makes its glance easier to see.
 fn Camel.head(self) -> Figure {
-  eye = Figure.mark([circle(point(7, -2) * @scale(), 1.8)], :fill(:indigo))
-  mouth = Figure.mark([@sized([(28, 3), (19, 2.5)])], :stroke(:indigo, 1))
-  var head = Figure.group([@hide(skull), @hide(ear), eye, mouth])
+  size = if @role is :calf { 0.8 } else { 1.0 }
+  eye = Figure.mark([circle(point(7, -2) * size, 1.8)], :fill(:indigo))
+  mouth = Figure.mark([sized([(28, 3), (19, 2.5)], size)], :stroke(:indigo, 1))
+  var head = Figure.group([hide(skull, size), hide(ear, size), eye, mouth])
   if @role is :calf {
-    head = :turning(glance(0, 34), :flipping(glance(1, -1), head))
+    head = :turning(glance(0, 40), :flipping(glance(1, -1), head))
   }
 
-  var whole = Figure.group([@hide(neck), :placed(Pose { at: poll * @scale() }, head)])
-  if @role is :calf { whole = :turning(glance(0, -26), whole) }
+  var whole = Figure.group([hide(neck, @scale()), :placed(Pose { at: poll * @scale() }, head)])
+  if @role is :calf { whole = :turning(glance(0, -22), whole) }
 
   :placed(Pose { at: withers * @scale() }, whole)
 }
@@ -204,7 +206,7 @@ pub fn Camel.figure(self, road: Road) -> Figure {
   }
 
   poses = List.filled_by(gait.ticks + 1, tick => @pose(road, tick))
-  body = Figure.group([@hide(tail), @hide(torso), @head(), dress])
+  body = Figure.group([hide(tail, @scale()), hide(torso, @scale()), @head(), dress])
   tilted = Figure.turning(motion.evenly(poses.map(pose => pose.angle)), body)
   carried = Figure.sliding(motion.evenly(poses.map(pose => pose.at)), tilted)
   :group([@legs(road, is_near: false), @legs(road, is_near: true), carried])

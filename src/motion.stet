@@ -6,6 +6,7 @@ pub table Ease | spline: Str {
   steady       | "0 0 1 1"
   smooth       | ".45 0 .3 1"
   settling     | ".25 0 .15 1"
+  loosening    | ".6 0 .55 1"
 }
 
 // `ease` is how the value gets here from the keyframe before.

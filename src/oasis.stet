@@ -14,6 +14,7 @@ pub data Piece { kind: Kind, pose: Pose }
 // The stretch of the cloth that the oasis stands on.
 const left = 140.0
 const right = 820.0
+pub const middle = (left + right) / 2
 
 const course = 44.0  // a brick and its mortar
 

@@ -1,4 +1,4 @@
-// The loose patches of color, and the outlines that they lag behind.
+// The loose patches of color. They lag behind their outlines all day, and gather before dawn.
 import ./cuts { Hand }
 import ./day
 import ./drift { Drift }
@@ -9,19 +9,36 @@ import ./oasis { Kind, Piece }
 import ./ornament { Motif, Ornament }
 import ./yardage { Stamp }
 
-// `home` is measured on the sand that `drift` moves.
-pub data Patch { kind: Kind, drift: Drift, home: Pose }
+// The patches leave the dunes after one hour, and are back by the other.
+const parting_hour = day.oasis_hour - 2
+const return_hour = day.dawn + 2
+
+// `home` is measured on the sand that `drift` moves, and `place`, in the oasis, on the cloth.
+pub data Patch { kind: Kind, drift: Drift, home: Pose, place: Pose }
 
 // Gives every piece of the oasis a home in the ornament. The kinds stay in the oasis's order.
 pub fn scatter(pieces: [Piece], design: Ornament) -> List<Patch> {
   var patches = List<Patch>()
   for kind, alike in pieces.group_by(piece => piece.kind) {
+    // Pairing them off from left to right keeps the journeys short.
     drift = design.drift(ornament.motif(kind.cut))
-    for home in homes(kind, alike.size, design) { patches.push(Patch { kind, drift, home }) }
+    places = alike.map(piece => piece.pose).sorted_by(place => place.at.x)
+    nearest = homes(kind, alike.size, design).map(home => beside_oasis(home, drift))
+    for i, home in nearest.sorted_by(each => each.at.x) {
+      patches.push(Patch { kind, drift, home, place: places[i] })
+    }
   }
 
   patches
 }
+
+// A home recurs in every repeat. This picks the one that passes nearest to the oasis in its hour.
+fn beside_oasis(home: Pose, drift: Drift) -> Pose {
+  ahead = home.at.x + drift.sand_at(day.oasis_hour).x - oasis.middle
+  Pose { ..home, at: home.at - point(nearest_multiple(ahead, F64(yardage.width)), 0) }
+}
+
+fn nearest_multiple(value: F64, step: F64) -> F64 { (value / step).round() * step }
 
 fn homes(kind: Kind, count: Size, design: Ornament) -> List<Pose> {
   require count % yardage.spans == 0
@@ -37,8 +54,47 @@ fn Patch.trailing(self, hour: Int) -> Keyframe<Point> {
   Keyframe { ms: hour * day.hour_ms, value: @home.at + @drift.color_at(hour), ease: :settling }
 }
 
+type Journey { leaves: Int, arrives: Int, departs: Int, returns: Int }
+
+// The oasis is built from the ground up, and its light comes last. It blows away from the top.
+fn Patch.journey(self) -> Journey {
+  height = (1000 - @place.at.y).to_int(0, 700) else panic("the oasis is in the cloth's middle")
+  (late, lingers) = if @kind.dye == :lamp { (900, 900) } else { (100 + height, 800 - height) }
+  Journey {
+    leaves: parting_hour * day.hour_ms + late,
+    arrives: day.oasis_hour * day.hour_ms - 1000 + late,
+    departs: day.dawn * day.hour_ms + lingers,
+    returns: return_hour * day.hour_ms,
+  }
+}
+
 fn Patch.route(self) -> Track<Point> {
-  Track { frames: List.filled_by(day.hours + 1, hour => @trailing(hour)) }
+  journey = @journey()
+  var frames = List.filled_by(parting_hour + 1, hour => @trailing(hour))
+  frames.extend([
+    Keyframe { ..@trailing(parting_hour), ms: journey.leaves },
+    Keyframe { ms: journey.arrives, value: @place.at, ease: :smooth },
+    Keyframe { ms: journey.departs, value: @place.at },
+    Keyframe { ..@trailing(return_hour), ease: :loosening },
+  ])
+  for hour in return_hour + 1..=day.hours { frames.push(@trailing(hour)) }
+  Track { frames }
+}
+
+// A patch turns only on its journeys, and by the shorter way.
+fn Patch.bearing(self) -> Track<F64> {
+  journey = @journey()
+  placed = @place.angle - nearest_multiple(@place.angle - @home.angle, 360)
+  Track {
+    frames: [
+      Keyframe { ms: 0, value: @home.angle },
+      Keyframe { ms: journey.leaves, value: @home.angle },
+      Keyframe { ms: journey.arrives, value: placed, ease: :smooth },
+      Keyframe { ms: journey.departs, value: placed },
+      Keyframe { ms: journey.returns, value: @home.angle, ease: :loosening },
+      Keyframe { ms: day.length_ms, value: @home.angle },
+    ],
+  }
 }
 
 fn swatch(kind: Kind, hand: Hand) -> Figure {
@@ -48,7 +104,7 @@ fn swatch(kind: Kind, hand: Hand) -> Figure {
 }
 
 pub fn Patch.stamp(self, hand: Hand) -> Stamp {
-  turned = Figure.placed(Pose { at: point(0, 0), angle: @home.angle }, swatch(@kind, hand))
+  turned = Figure.turning(@bearing(), swatch(@kind, hand))
   Stamp { figure: :sliding(@route(), turned), pitch: :each_repeat }
 }
 

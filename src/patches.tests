@@ -20,8 +20,33 @@ test "the ornament has exactly the oasis's kinds of piece" (seed: u64) {
 test "a patch is a little off where its outline was an hour ago" (seed: u64) {
   for patch in print_for(seed).1 {
     for frame in patch.route().frames {
+      if 15_000 < frame.ms < 27_500 { continue }  // It's away at the oasis.
       outline = patch.home.at + patch.drift.sand_at(frame.ms / 2500 - 1)
       expect 3 < (frame.value - outline).length() < 8
     }
   }
+}
+
+// Returns the one value that a track keeps from five until six in the morning.
+fn before_dawn<T: Copy + Equal>(track: Track<T>) -> T? {
+  at = try track.frames.find_last_where(frame => frame.ms <= 20_000)
+  (from, to) = (track.frames[at], track.frames[at + 1])
+  if to.ms >= 22_500 and from.value == to.value { from.value } else { none }
+}
+
+test "for the whole hour before dawn, the patches are the oasis and nothing else" (seed: u64) {
+  (pieces, loose) = print_for(seed)
+  var missing = copy pieces
+  for patch in loose {
+    at = before_dawn(patch.route()) else panic("it's still sliding")
+    angle = before_dawn(patch.bearing()) else panic("it's still turning")
+    found = missing.find_where(
+      piece => piece.kind == patch.kind
+        and piece.pose.at == at
+        and (piece.pose.angle - angle).to_radians().cos() > 0.999999
+    )
+    _ = missing.swap_remove(found else panic("it's no part of the oasis"))
+  }
+
+  expect missing.is_empty()
 }
