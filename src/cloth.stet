@@ -2,6 +2,7 @@
 import random
 import ./caravan
 import ./chance
+import ./crackle
 import ./cuts { Hand }
 import ./dunes { Row }
 import ./oasis
@@ -36,5 +37,6 @@ pub fn Cloth.new(seed: u64) -> Cloth {
 
   // The patches come after the dunes and the camels, so that nothing hides them.
   stamps += loose.map(patch => patch.stamp(hand))
+  stamps.push(crackle.veins(edit rng))
   Cloth { seed, palette, is_mirrored, stamps }
 }
