@@ -1,5 +1,6 @@
 // Designs a whole cloth from a seed.
 import random
+import ./border
 import ./caravan
 import ./chance
 import ./crackle
@@ -30,7 +31,7 @@ pub fn Cloth.new(seed: u64) -> Cloth {
   design = Ornament(edit rng, great.drift, road)
   loose = patches.scatter(pieces, design)
 
-  var stamps = great.stamps() + road.stamps() + middle.stamps() + near.stamps()
+  var stamps = great.stamps() + road.stamps() + middle.stamps() + near.stamps() + border.stamps()
   stamps.push(design.medallions())
   stamps += ornament.Motif.all.map(motif => patches.outlines(loose, motif, design, hand))
   stamps += caravan.stamps(camels, road)
