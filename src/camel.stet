@@ -136,11 +136,11 @@ fn Camel.head(self) -> Figure {
   mouth = Figure.mark([sized([(28, 3), (19, 2.5)], size)], :stroke(:indigo, 1))
   var head = Figure.group([hide(skull, size), hide(ear, size), eye, mouth])
   if @role is :calf {
-    head = :turning(glance(0, 40), :flipping(glance(1, -1), head))
+    head = :turning(glance(0, 32), :flipping(glance(1, -1), head))
   }
 
   var whole = Figure.group([hide(neck, @scale()), :placed(Pose { at: poll * @scale() }, head)])
-  if @role is :calf { whole = :turning(glance(0, -22), whole) }
+  if @role is :calf { whole = :turning(glance(0, -14), whole) }
 
   :placed(Pose { at: withers * @scale() }, whole)
 }

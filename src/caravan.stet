@@ -11,7 +11,7 @@ import ./road { Road, grain }
 import ./yardage { Stamp }
 
 // Where on the cloth the calf is when the oasis's hour strikes.
-const calf_x = 915.0
+const calf_x = 955.0
 const bearers = 4
 
 // Lists the camels from the last to the leader.

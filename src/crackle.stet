@@ -9,12 +9,12 @@ import ./yardage { Stamp }
 
 // `reach` is the most steps that a crack takes.
 table Weight | dye: Dye | width: F64 | reach: Size {
-  trunk      | :dusk    | 1.5        | 70
-  branch     | :dusk    | 0.9        | 28
+  trunk      | :dusk    | 1.2        | 70
+  branch     | :dusk    | 0.8        | 28
   hair       | :haze    | 0.55       | 12
 }
 
-const trunks = 70
+const plot = 150  // One trunk starts in each square of this size.
 const step = 9.0
 const cell_size = 6
 
@@ -50,9 +50,11 @@ pub fn veins(edit rng: Rng) -> Stamp {
   // Most cracks run roughly the way that the cloth was folded.
   fold = chance.between(edit rng, -60, 60)
   var wax = Wax {}
-  for _ in 0..trunks {
-    at = point(F64(rng.below(yardage.width)), F64(rng.below(yardage.height)))
-    wax.forks.push(Fork { at, heading: fold + chance.between(edit rng, -45, 45) })
+  for x in 0..yardage.width by plot {
+    for y in 0..yardage.height by plot {
+      at = point(F64(x + rng.below(plot)), F64(y + rng.below(plot)))
+      wax.forks.push(Fork { at, heading: fold + chance.between(edit rng, -45, 45) })
+    }
   }
 
   layers = Weight.all.map(weight => {

@@ -12,8 +12,8 @@ pub data Kind { cut: Cut, dye: Dye }
 pub data Piece { kind: Kind, pose: Pose }
 
 // The stretch of the cloth that the oasis stands on.
-const left = 140.0
-const right = 820.0
+const left = 185.0
+const right = 865.0
 pub const middle = (left + right) / 2
 
 const course = 44.0  // a brick and its mortar
@@ -22,9 +22,9 @@ const course = 44.0  // a brick and its mortar
 type Feature = house | well | palm(pairs: Size, lean: F64)
 
 const plans: List<List<Feature>> = [
-  [:palm(4, -1), :house, :palm(5, 1), :well, :palm(3, 1)],
+  [:palm(3, -1.2), :palm(5, -0.2), :house, :palm(4, 0.6), :well, :palm(3, 1)],
   [:palm(4, -1), :house, :palm(6, 1), :well, :palm(5, 1)],
-  [:house, :palm(4, 1), :well, :palm(5, -0.2), :palm(3, 1.4)],
+  [:house, :palm(5, 0.6), :well, :palm(6, -0.2), :palm(4, 1.4)],
   [:palm(5, -1), :house, :well, :palm(6, -1), :palm(4, 1.2)],
   [:palm(4, -1), :house, :palm(3, 0.6), :well, :palm(5, -1), :palm(3, 1.2)],
   [:palm(4, -1), :house, :palm(6, 0.5), :well, :palm(5, -0.2), :palm(3, 1.4)],
@@ -164,6 +164,11 @@ fn house(edit rng: Rng, base: Point) -> List<Piece> {
 // Squares and disks overlap into an arch, and rays fan out over the sand as its light.
 fn doorway(sill: Point) -> List<Piece> {
   var pieces = List<Piece>()
+  for i in 0..18 {
+    side = F64(i) / 8.5 - 1
+    pieces.push(piece(:ray, :lamp, sill + point(21 * side, 3), 180 - 48 * side))
+  }
+
   for rise in [32.0, 40.0, 48.0] {
     pieces.push(piece(:great_square, :green, sill - point(0, rise)))
   }
@@ -174,10 +179,6 @@ fn doorway(sill: Point) -> List<Piece> {
 
   for rise in [22.0, 40.0, 58.0] { pieces.push(piece(:square, :lamp, sill - point(0, rise))) }
   for rise in [72.0, 78.0, 84.0] { pieces.push(piece(:disk, :lamp, sill - point(0, rise))) }
-  for i in 0..18 {
-    side = F64(i) / 8.5 - 1
-    pieces.push(piece(:ray, :lamp, sill + point(21 * side, 3), 180 - 48 * side))
-  }
 
   pieces
 }
@@ -216,12 +217,12 @@ fn well(edit rng: Rng, base: Point) -> List<Piece> {
   pulley = base - point(0, 152)
   bucket = pulley + point(0, 56)
   for i in 0..9 {
-    pieces.push(piece(:bead, :shoot, pulley + point(0, 9).turned(40 * F64(i))))
+    pieces.push(piece(:bead, :ochre, pulley + point(0, 9).turned(40 * F64(i))))
   }
 
-  pieces += strung(:bead, :shoot, pulley + point(0, 12), bucket, 9)
+  pieces += strung(:bead, :ochre, pulley + point(0, 12), bucket, 9)
   for i in -1..=1 {
-    pieces.push(piece(:stud, :rose, bucket + point(4 * F64(i), 0), 12 * F64(i)))
+    pieces.push(piece(:stud, :green, bucket + point(4 * F64(i), 0), 12 * F64(i)))
   }
 
   pieces
@@ -233,7 +234,7 @@ fn pool(edit rng: Rng, shore: Point) -> List<Piece> {
     slide = chance.between(edit rng, -12, 12)
     for i in 0..count {
       pieces.push(
-        piece(:ripple, :green, shore + point(slide + 48 * centered(i, count), 17 * F64(row)))
+        piece(:ripple, :green, shore + point(slide + 60 * centered(i, count), 17 * F64(row)))
       )
     }
   }
