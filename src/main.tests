@@ -30,3 +30,10 @@ test "says so when it can't save" with scenarios {
     }
   })
 }
+
+test "the seed is 1 unless another is given" with scenarios {
+  with_tool(() => {
+    expect run_command("") == run_command("-s 1")
+    expect run_command("-s 18446744073709551615").stdout.contains("no. 18446744073709551615<")
+  })
+}

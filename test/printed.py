@@ -1,0 +1,58 @@
+#!/usr/bin/env python3
+"""Checks the rules on the text that the built program prints."""
+import os
+import re
+import subprocess
+import xml.etree.ElementTree as ET
+
+SVG = "{http://www.w3.org/2000/svg}"
+SPAN = 6000
+
+
+def cloth(*arguments):
+    return subprocess.check_output([os.environ["PROGRAM"], *arguments])
+
+
+def points(path):
+    numbers = [int(n) for n in re.findall(r"-?\d+", path)]
+    x = y = 0
+    for dx, dy in zip(numbers[::2], numbers[1::2]):
+        x, y = x + dx, y + dy
+        yield x, y
+
+
+def check_nothing_fades(text):
+    assert not re.search(rb"opacity|visibility|display|<set|<mask|<clipPath|<script|<style", text)
+    animations = [e for e in ET.fromstring(text).iter() if "attributeName" in e.attrib]
+    assert {e.get("attributeName") for e in animations} == {"transform", "d"}
+    assert {(e.get("dur"), e.get("repeatCount")) for e in animations} == {("60s", "indefinite")}
+    # Only the calf's head is scaled, and only twenty legs and three ropes change shape.
+    assert sum(e.get("type") == "scale" for e in animations) == 1
+    assert sum(e.get("attributeName") == "d" for e in animations) == 23
+
+
+def check_feet(text):
+    moving = ET.fromstring(text).findall(f".//{SVG}defs/{SVG}g/{SVG}g")
+    camels = [g for g in moving if len(g.findall(f"{SVG}path/{SVG}animate")) == 4]
+    assert len(camels) == 5
+    for camel in camels:
+        # The road is the first thing printed that shifts exactly as the camel does.
+        road = next(g for g in moving if g[0].attrib == camel[0].attrib)
+        crest = {(x % SPAN, y) for x, y in points(road[1].get("d"))}
+        for leg in camel.iter(f"{SVG}animate"):
+            soles = [list(points(shape))[:2] for shape in leg.get("values").split(";")]
+            down = [all((x % SPAN, y) in crest for x, y in sole) for sole in soles]
+            assert 0.6 < sum(down) / len(down) < 0.8
+            for i in range(1, len(soles)):
+                assert not (down[i - 1] and down[i]) or soles[i - 1] == soles[i]
+
+
+cloths = [cloth("--seed", str(seed)) for seed in range(20)]
+cloths.append(cloth("--seed", str(2**64 - 1), "--repeats", "16"))
+for text in cloths:
+    check_nothing_fades(text)
+    check_feet(text)
+
+assert len({text.split(b"</title>")[1] for text in cloths}) == len(cloths)
+assert cloth("--seed", "3", "--out", "saved.svg") == b""
+assert open("saved.svg", "rb").read() == cloths[3]
