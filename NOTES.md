@@ -11,3 +11,11 @@
 5. The dunes step to a new place every hour, and their colors get there an hour late.
 6. Once a day, in the hour before dawn, there's an oasis with palms, a well and a lit doorway. The caravan has just passed it, and only the smallest camel looks back.
 7. A seed always gives the same cloth, and another seed gives other veins and another place.
+
+## Other rules
+- The loop opens at nine in the evening. The patches start to gather at three, and are home again by eight.
+- Every loose patch goes into the oasis. The broad washes on the dunes' faces stay, and that hour is the only one in which they come to rest on their outlines.
+- The band along the top has a star or a sun for each hour, and a rose spot marks the present one.
+- The great dunes cross the cloth once a day, as the caravan does, so it never gains on them.
+- The veins belong to the cloth, and don't move with the dunes.
+- `--out` replaces a file that's already there.
