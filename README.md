@@ -31,7 +31,7 @@ These are proved of the whole-number arithmetic that places things. Drawing from
 
 ## What's only tested
 
-- On generated seeds: the day ends on the picture that it began with, and colors are an hour behind their outlines. For the whole hour before dawn, the ornament's patches are exactly the oasis. As that hour begins the caravan has just passed it, and only the calf looks back.
+- On generated seeds: the day ends on the picture that it began with, and colors are an hour behind their outlines, except around the oasis's hour. For the whole hour before dawn, the ornament's patches are exactly the oasis. As that hour begins the caravan has just passed it, and only the calf looks back.
 - On the SVG of 21 seeds: planted feet are on the road's crest and shift with it, nothing fades or changes color, and the cloths all differ.
 - In Chromium's pixels, for two seeds: one repeat matches each quarter of a larger piece, and the last frame matches the first. No other browser has been tried.
 

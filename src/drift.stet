@@ -2,7 +2,7 @@
 import random { Rng }
 import ./day
 import ./geometry { Point, point }
-import ./motion { Keyframe, Track }
+import ./motion { Ease, Keyframe, Track }
 import ./yardage
 
 // How many spans a row crosses in a day. It's a whole number so that the loop closes.
@@ -67,11 +67,16 @@ pub fn Drift.sand(self) -> Track<Point> {
 
 // A wash of color slides after the sand all day. Only in the oasis's hour does it fit exactly.
 pub fn Drift.wash(self) -> Track<Point> {
-  frames = List.filled_by(day.hours + 1, hour => {
+  var frames = List.filled_by(day.hours + 1, hour => {
     is_lined_up = hour == day.oasis_hour or hour == day.dawn
     value = if is_lined_up { @sand_at(day.oasis_hour) } else { @color_at(hour) }
-    Keyframe { ms: hour * day.hour_ms, value, ease: :settling }
+    ease: Ease = if is_lined_up { :smooth } else { :settling }
+    Keyframe { ms: hour * day.hour_ms, value, ease }
   })
+
+  // To fit in time without running ahead, it catches up early and takes that step with the sand.
+  ms = day.oasis_hour * day.hour_ms - @step_ms
+  frames.insert(day.oasis_hour, Keyframe { ms, value: @color_at(day.oasis_hour), ease: :settling })
 
   Track { frames }
 }

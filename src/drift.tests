@@ -30,3 +30,12 @@ test "a wash is a little off where the sand was an hour ago, but for the oasis's
     }
   }
 }
+
+test "a wash never heads for a place before the sand does" (seed: u64, laps: Laps) {
+  drift = drift_for(seed, laps)
+  (sand, wash) = (drift.sand().frames, drift.wash().frames)
+  for i in 1..wash.size {
+    next = sand.first_where(frame => frame.ms > wash[i - 1].ms) else panic("the day isn't over")
+    expect wash[i].value.x <= next.value.x
+  }
+}
