@@ -1,7 +1,7 @@
 # Notes
 
 ## Open questions
-- "At one hour before dawn" could be any one hour of the late night. It's taken to be the last: the oasis is whole from five until dawn at six, on every cloth.
+None.
 
 ## Rules that must always hold
 1. The loop has no visible jump: the day ends on the picture that it began with.
@@ -9,7 +9,7 @@
 3. A camel's foot that's down stays on its spot of sand, even while the sand shifts.
 4. The oasis is made only of shapes that are on the cloth all day. Nothing fades in, grows or changes color.
 5. The dunes step to a new place every hour, and their colors get there an hour late.
-6. Once a day, in the hour before dawn, there's an oasis with palms, a well and a lit doorway. The caravan has just passed it, and only the smallest camel looks back.
+6. Once a day, in the hour before dawn, which is five to six on every cloth, there's an oasis with palms, a well and a lit doorway. The caravan has just passed it, and only the smallest camel looks back.
 7. A seed always gives the same cloth, and another seed gives other veins and another place.
 
 ## Other rules
