@@ -1,0 +1,91 @@
+"""Takes screenshots in Chromium, on a page that's transparent wherever nothing is painted."""
+import os
+import shutil
+import struct
+import subprocess
+import sys
+import tempfile
+import zlib
+from pathlib import Path
+
+
+def skip_without_chromium():
+    if not shutil.which("chromium"):
+        Path(os.environ["SKIP_FILE"]).write_text("Chromium isn't installed")
+        sys.exit(0)
+
+
+def held_at(text, seconds):
+    """An image can't be paused, so this starts the day at `seconds` and slows it a million times."""
+    assert "dur='60s'" in text
+    return text.replace("dur='60s'", f"dur='60000000s' begin='-{round(seconds * 1e6)}s'")
+
+
+def screenshot(body, width, height, cloth="", zoom=1):
+    """Returns rows of RGBA bytes. The page can load `cloth` as cloth.svg."""
+    with tempfile.TemporaryDirectory(dir=".") as name:
+        folder = Path(name).resolve()
+        (folder / "cloth.svg").write_text(cloth)
+        (folder / "page.html").write_text(f"<!doctype html><body style='margin:0'>{body}")
+        flags = [
+            "--headless", "--no-sandbox", "--user-data-dir=profile", "--hide-scrollbars",
+            "--default-background-color=00000000", f"--force-device-scale-factor={zoom}",
+            f"--window-size={width},{height}", "--screenshot=page.png",
+        ]
+        command = ["chromium", *flags, (folder / "page.html").as_uri()]
+        subprocess.run(command, cwd=folder, capture_output=True, check=True, timeout=300)
+        rows = decode((folder / "page.png").read_bytes())
+
+    assert (len(rows[0]) // 4, len(rows)) == (round(width * zoom), round(height * zoom))
+    return rows
+
+
+def decode(png):
+    width, height, depth, kind = struct.unpack(">IIBB", png[16:26])
+    assert depth == 8
+    channels = {2: 3, 6: 4}[kind]
+    at, packed = 8, b""
+    while at < len(png):
+        size, name = struct.unpack(">I4s", png[at:at + 8])
+        if name == b"IDAT":
+            packed += png[at + 8:at + 8 + size]
+        at += size + 12
+
+    data, stride = zlib.decompress(packed), 1 + width * channels
+    rows, row = [], bytes(stride - 1)
+    for at in range(0, height * stride, stride):
+        row = unfiltered(data[at], data[at + 1:at + stride], row, channels)
+        rgba = bytearray(b"\xff" * 4 * width)
+        for channel in range(channels):
+            rgba[channel::4] = row[channel::channels]
+        rows.append(rgba)
+    return rows
+
+
+def paeth(left, up, corner):
+    from_left, from_up, from_corner = abs(up - corner), abs(left - corner), abs(left + up - 2 * corner)
+    if from_left <= from_up and from_left <= from_corner:
+        return left
+    return up if from_up <= from_corner else corner
+
+
+PREDICTORS = [
+    lambda left, up, corner: 0,
+    lambda left, up, corner: left,
+    lambda left, up, corner: up,
+    lambda left, up, corner: (left + up) // 2,
+    paeth,
+]
+
+
+def unfiltered(kind, errors, above, channels):
+    predict, row = PREDICTORS[kind], bytearray(channels)
+    for error, up, corner in zip(errors, above, bytes(channels) + above):
+        row.append((error + predict(row[-channels], up, corner)) & 255)
+    return row[channels:]
+
+
+def differences(first, second):
+    """Counts the channels that differ by more than antialiasing explains."""
+    unlike = [(a, b) for a, b in zip(first, second, strict=True) if a != b]
+    return sum(abs(x - y) > 96 for a, b in unlike for x, y in zip(a, b, strict=True))
