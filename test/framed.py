@@ -1,13 +1,12 @@
 #!/usr/bin/env python3
 """Has Chromium show the built program's cloth in frames, and checks which pixels are painted."""
 import os
+import random
 import subprocess
+from concurrent.futures import ProcessPoolExecutor
 from pathlib import Path
 
 from browser import differences, held_at, screenshot, skip_without_chromium
-
-skip_without_chromium()
-faults = []
 
 # The page shows this much around a frame, and it has to stay bare too.
 BORDER = 10
@@ -27,6 +26,14 @@ def as_image(_text, style):
     return f"<img src='cloth.svg' style='{style}'>"
 
 
+def pasted(text, style):
+    return f"<style>svg {{ {style} }}</style>{text}"
+
+
+def pasted_with_overflow(text, style):
+    return pasted(text, style + "; overflow: visible")
+
+
 def check_frame(name, text, show, frame, cloth):
     """The cloth has to be in the frame's middle, just as a frame of its own size would show it."""
     page = [side + 2 * BORDER for side in frame]
@@ -35,32 +42,53 @@ def check_frame(name, text, show, frame, cloth):
     alphas = [row[3::4] for row in rows]
     inside = b"".join(row[left:left + cloth[0]] for row in alphas[top:top + cloth[1]])
     scraps = sum(len(row) - row.count(0) for row in alphas) - (len(inside) - inside.count(0))
-    if scraps:
-        faults.append(f"{name}: {scraps} pixels are painted outside the cloth")
-    if holes := len(inside) - inside.count(255):
-        faults.append(f"{name}: the page shows through {holes} pixels of the cloth")
+    assert scraps == 0, f"{name}: {scraps} pixels are painted outside the cloth"
+    holes = len(inside) - inside.count(255)
+    assert holes == 0, f"{name}: the page shows through {holes} pixels of the cloth"
 
     fitted = screenshot(as_image(text, placed(left, top, *cloth)), *page, text)
-    if unlike := differences(rows, fitted):
-        faults.append(f"{name}: {unlike} channels differ from a frame of three to two")
+    unlike = differences(rows, fitted)
+    assert unlike == 0, f"{name}: {unlike} channels differ from a frame of three to two"
 
 
 def check_tiles(name, text, tile):
     page = (2 * tile[0] + BORDER, 2 * tile[1] + BORDER)
     background = f"background: url(cloth.svg) 0 0 / {tile[0]}px {tile[1]}px"
     rows = screenshot(f"<div style='{placed(0, 0, *page)}; {background}'></div>", *page, text)
-    if holes := sum(len(row) // 4 - row[3::4].count(255) for row in rows):
-        faults.append(f"{name}: the page shows through {holes} pixels of the tiles")
+    holes = sum(len(row) // 4 - row[3::4].count(255) for row in rows)
+    assert holes == 0, f"{name}: the page shows through {holes} pixels of the tiles"
 
 
-for name, arguments, frame, cloth in [
-    ("wide.svg", "--seed 1", (1920, 1080), (1620, 1080)),
-    ("tall.svg", "--seed 7", (1080, 1920), (1080, 720)),
-    ("banner.svg", "--seed 8 --repeats 2", (1300, 500), (750, 500)),
-    ("bolt.svg", "--seed 18446744073709551615 --repeats 16", (480, 500), (480, 320)),
-]:
-    check_frame(name, held_at(saved(name, arguments), 0), as_image, frame, cloth)
+def ticket_checks():
+    for name, arguments, frame, cloth in [
+        ("wide.svg", "--seed 1", (1920, 1080), (1620, 1080)),
+        ("tall.svg", "--seed 7", (1080, 1920), (1080, 720)),
+        ("banner.svg", "--seed 8 --repeats 2", (1300, 500), (750, 500)),
+        ("bolt.svg", "--seed 18446744073709551615 --repeats 16", (480, 500), (480, 320)),
+    ]:
+        yield check_frame, name, held_at(saved(name, arguments), 0), as_image, frame, cloth
 
-check_tiles("tile.svg", saved("tile.svg", ""), (690, 460))
+    yield check_tiles, "tile.svg", saved("tile.svg", ""), (690, 460)
 
-assert not faults, "\n".join(faults)
+
+def drawn_checks(rng):
+    """Draws a cloth, a moment and a size for each way of showing it, in a wide and a tall frame."""
+    for show in [as_image, pasted, pasted_with_overflow]:
+        for across, down in [(2, 0), (0, 2)]:
+            arguments = f"--seed {rng.getrandbits(64)} --repeats {rng.randint(1, 4)}"
+            seconds, third, margin = rng.uniform(0, 60), rng.randint(60, 200), rng.randint(1, 300)
+            cloth = (3 * third, 2 * third)
+            frame = (cloth[0] + across * margin, cloth[1] + down * margin)
+            name = f"{arguments} at {seconds:.1f} s, {show.__name__} in {frame}"
+            text = held_at(saved("drawn.svg", arguments), seconds)
+            yield check_frame, name, text, show, frame, cloth
+            yield check_tiles, name, text, cloth
+
+
+if __name__ == "__main__":
+    skip_without_chromium()
+    with ProcessPoolExecutor(4) as pool:
+        runs = [pool.submit(*check) for check in [*ticket_checks(), *drawn_checks(random.Random(1))]]
+
+    faults = [str(run.exception()) for run in runs if run.exception()]
+    assert not faults, "\n".join(faults)

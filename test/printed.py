@@ -31,6 +31,21 @@ def check_nothing_fades(text):
     assert sum(e.get("attributeName") == "d" for e in animations) == 23
 
 
+def check_trimmed(text):
+    """All that's painted is cut to one still rectangle, which is exactly the piece."""
+    svg = ET.fromstring(text)
+    assert [e.tag for e in svg] == [f"{SVG}title", f"{SVG}clipPath", f"{SVG}g"], "it isn't trimmed"
+    _, edges, painted = svg
+    [rectangle] = edges
+    left, top, width, height = svg.get("viewBox").split()
+    assert (left, top) == ("0", "0") and 2 * int(width) == 3 * int(height)
+    assert svg.attrib == {"width": "1200", "height": "800", "viewBox": svg.get("viewBox")}
+    assert (rectangle.tag, rectangle.attrib) == (f"{SVG}rect", {"width": width, "height": height})
+    assert list(edges.attrib) == ["id"] and len(rectangle) == 0
+    assert painted.attrib == {"clip-path": f"url(#{edges.get('id')})"}
+    assert not any("attributeName" in e.attrib for e in painted)
+
+
 def check_feet(text):
     moving = ET.fromstring(text).findall(f".//{SVG}defs/{SVG}g/{SVG}g")
     camels = [g for g in moving if len(g.findall(f"{SVG}path/{SVG}animate")) == 4]
@@ -52,6 +67,10 @@ cloths.append(cloth("--seed", str(2**64 - 1), "--repeats", "16"))
 for text in cloths:
     check_nothing_fades(text)
     check_feet(text)
+    check_trimmed(text)
+
+for repeats in range(2, 16):
+    check_trimmed(cloth("--seed", str(repeats), "--repeats", str(repeats)))
 
 assert len({text.split(b"</title>")[1] for text in cloths}) == len(cloths)
 assert cloth("--seed", "3", "--out", "saved.svg") == b""
