@@ -7,10 +7,11 @@ None.
 1. The loop has no visible jump: the day ends on the picture that it began with.
 2. The pattern joins at every edge, at every moment.
 3. A camel's foot that's down stays on its spot of sand, even while the sand shifts.
-4. The oasis is made only of shapes that are on the cloth all day. Nothing fades in, grows or changes color.
+4. The oasis is made only of shapes that are on the cloth all day. Nothing on the cloth fades in, is uncovered, grows or changes color.
 5. The dunes step to a new place every hour, and their colors get there an hour late.
 6. Once a day, in the hour before dawn, which is five to six on every cloth, there's an oasis with palms, a well and a lit doorway. The caravan has just passed it, and only the smallest camel looks back.
 7. A seed always gives the same cloth, and another seed gives other veins and another place.
+8. A frame of any shape shows the whole piece, undistorted, centered and as large as fits, and nothing is painted outside its four edges. That holds as an image and when pasted into a page.
 
 ## Other rules
 - The loop opens at nine in the evening. The patches start to gather at three, and are home again by eight.

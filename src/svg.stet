@@ -16,9 +16,15 @@ pub fn document(cloth: Cloth, repeats: Repeats) -> Text {
   width = repeats * yardage.width * tenths
   height = repeats * yardage.height * tenths
   mirror = if cloth.is_mirrored { " transform='matrix(-1 0 0 1 {width} 0)'" } else { "" }
+
+  // Stamps run past the edges, and a frame of another shape would show them, so the piece is cut
+  // out. Cloths that are pasted into one page share their ids, so the cut is named for its piece.
+  piece = "dunes{cloth.seed}x{repeats}"
   var out = """
     <svg xmlns='http://www.w3.org/2000/svg' width='1200' height='800' viewBox='0 0 {width} {height}'>
     <title>An Hour Behind the Dunes, no. {cloth.seed}</title>
+    <clipPath id='{piece}'><rect width='{width}' height='{height}'/></clipPath>
+    <g clip-path='url(#{piece})'>
     <rect width='{width}' height='{height}' fill='#{cloth.palette.color(:cotton)}'/>
     <g stroke-linecap='round' stroke-linejoin='round'{mirror}>
 
@@ -31,7 +37,7 @@ pub fn document(cloth: Cloth, repeats: Repeats) -> Text {
     }
   }
 
-  out + "</g>\n</svg>\n"
+  out + "</g>\n</g>\n</svg>\n"
 }
 
 fn element(figure: Figure, palette: Palette) -> Text {

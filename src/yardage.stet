@@ -1,5 +1,5 @@
-// The repeat. Nothing is cut off at its edges: each figure is stamped again and again, across and
-// down, wherever it could show, so what leaves by one edge comes in by the other.
+// The repeat. Each figure is stamped whole, again and again, across and down, wherever it could
+// show, so what leaves by one edge comes in by the other. svg.stet trims what hangs over.
 import ./figure { Figure }
 
 // The dunes repeat three times across the cloth. The caravan and the oasis come once.

@@ -8,6 +8,9 @@ import tempfile
 import zlib
 from pathlib import Path
 
+# The window's size includes its toolbars, which would hide the bottom of a small page.
+TOOLBARS = 200
+
 
 def skip_without_chromium():
     if not shutil.which("chromium"):
@@ -30,18 +33,18 @@ def screenshot(body, width, height, cloth="", zoom=1):
         flags = [
             "--headless", "--no-sandbox", "--user-data-dir=profile", "--hide-scrollbars",
             "--default-background-color=00000000", f"--force-device-scale-factor={zoom}",
-            f"--window-size={width},{height}", "--screenshot=page.png",
+            f"--window-size={width},{height + TOOLBARS}", "--screenshot=page.png",
         ]
         command = ["chromium", *flags, (folder / "page.html").as_uri()]
         subprocess.run(command, cwd=folder, capture_output=True, check=True, timeout=300)
-        rows = decode((folder / "page.png").read_bytes())
+        rows = decode((folder / "page.png").read_bytes(), round(height * zoom))
 
-    assert (len(rows[0]) // 4, len(rows)) == (round(width * zoom), round(height * zoom))
+    assert len(rows[0]) == 4 * round(width * zoom)
     return rows
 
 
-def decode(png):
-    width, height, depth, kind = struct.unpack(">IIBB", png[16:26])
+def decode(png, height):
+    width, _, depth, kind = struct.unpack(">IIBB", png[16:26])
     assert depth == 8
     channels = {2: 3, 6: 4}[kind]
     at, packed = 8, b""

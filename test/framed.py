@@ -2,6 +2,7 @@
 """Has Chromium show the built program's cloth in frames, and checks which pixels are painted."""
 import os
 import random
+import re
 import subprocess
 from concurrent.futures import ProcessPoolExecutor
 from pathlib import Path
@@ -46,7 +47,8 @@ def check_frame(name, text, show, frame, cloth):
     holes = len(inside) - inside.count(255)
     assert holes == 0, f"{name}: the page shows through {holes} pixels of the cloth"
 
-    fitted = screenshot(as_image(text, placed(left, top, *cloth)), *page, text)
+    untrimmed = re.sub(" clip-path='[^']*'", "", text)
+    fitted = screenshot(as_image(untrimmed, placed(left, top, *cloth)), *page, untrimmed)
     unlike = differences(rows, fitted)
     assert unlike == 0, f"{name}: {unlike} channels differ from a frame of three to two"
 

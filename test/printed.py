@@ -22,7 +22,9 @@ def points(path):
 
 
 def check_nothing_fades(text):
-    assert not re.search(rb"opacity|visibility|display|<set|<mask|<clipPath|<script|<style", text)
+    assert not re.search(rb"opacity|visibility|display|<set|<mask|<script|<style", text)
+    # The only cut is the one at the edges, and check_trimmed says that it hides none of the piece.
+    assert text.count(b"<clipPath") == text.count(b"clip-path") == 1
     animations = [e for e in ET.fromstring(text).iter() if "attributeName" in e.attrib]
     assert {e.get("attributeName") for e in animations} == {"transform", "d"}
     assert {(e.get("dur"), e.get("repeatCount")) for e in animations} == {("60s", "indefinite")}

@@ -1,14 +1,11 @@
 #!/usr/bin/env python3
 """Has Chromium draw the built program's cloth, and compares pixels across edges and the loop."""
 import os
-import shutil
 import subprocess
-import sys
 
-if not shutil.which("chromium"):
-    with open(os.environ["SKIP_FILE"], "w") as skip:
-        skip.write("Chromium isn't installed")
-    sys.exit(0)
+from browser import skip_without_chromium
+
+skip_without_chromium()
 
 # A canvas can't seek in an image, so the page has the browser play the cloth to a moment, copies
 # the animated values into a still, and draws that.
@@ -30,7 +27,9 @@ async function draw(text, seconds, repeats) {
     animation.remove();
   });
 
-  // A shape that the canvas's own edge cuts is antialiased differently, so leave a margin.
+  // A shape that an edge cuts is antialiased differently, so lift the trim and leave a margin.
+  // framed.py checks that the trim changes nothing inside the edges.
+  svg.querySelector("[clip-path]").removeAttribute("clip-path");
   const width = 900 * repeats + 200, height = 600 * repeats + 200;
   svg.setAttribute("viewBox", `-2000 -2000 ${20 * width} ${20 * height}`);
   svg.setAttribute("width", width);
