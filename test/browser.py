@@ -39,7 +39,7 @@ def screenshot(body, width, height, cloth="", zoom=1):
         subprocess.run(command, cwd=folder, capture_output=True, check=True, timeout=300)
         rows = decode((folder / "page.png").read_bytes(), round(height * zoom))
 
-    assert len(rows[0]) == 4 * round(width * zoom)
+    assert len(rows[0]) >= 4 * int(width * zoom)
     return rows
 
 

@@ -53,10 +53,12 @@ def check_frame(name, text, show, frame, cloth):
     assert unlike == 0, f"{name}: {unlike} channels differ from a frame of three to two"
 
 
-def check_tiles(name, text, tile):
-    page = (2 * tile[0] + BORDER, 2 * tile[1] + BORDER)
-    background = f"background: url(cloth.svg) 0 0 / {tile[0]}px {tile[1]}px"
-    rows = screenshot(f"<div style='{placed(0, 0, *page)}; {background}'></div>", *page, text)
+def check_tiles(name, text, width, zoom):
+    """The page holds one whole tile, and its seams with the tiles beside and below it."""
+    page = (width + BORDER, 2 * width // 3 + BORDER)
+    background = f"background: url(cloth.svg) 0 0 / {width}px auto"
+    tiles = f"<div style='position: fixed; inset: 0; {background}'></div>"
+    rows = screenshot(tiles, *page, text, zoom)
     holes = sum(len(row) // 4 - row[3::4].count(255) for row in rows)
     assert holes == 0, f"{name}: the page shows through {holes} pixels of the tiles"
 
@@ -70,7 +72,8 @@ def ticket_checks():
     ]:
         yield check_frame, name, held_at(saved(name, arguments), 0), as_image, frame, cloth
 
-    yield check_tiles, "tile.svg", saved("tile.svg", ""), (690, 460)
+    for zoom in [1, 1.1]:
+        yield check_tiles, f"tile.svg at zoom {zoom}", saved("tile.svg", ""), 690, zoom
 
 
 def drawn_checks(rng):
@@ -84,7 +87,9 @@ def drawn_checks(rng):
             name = f"{arguments} at {seconds:.1f} s, {show.__name__} in {frame}"
             text = held_at(saved("drawn.svg", arguments), seconds)
             yield check_frame, name, text, show, frame, cloth
-            yield check_tiles, name, text, cloth
+            zoomed = (rng.randint(200, 500), rng.choice([1.1, 1.25, 1.5, 1.75]))
+            for width, zoom in [(cloth[0], 1), zoomed]:
+                yield check_tiles, f"{arguments}, {width} wide at zoom {zoom}", text, width, zoom
 
 
 if __name__ == "__main__":
