@@ -20,12 +20,15 @@ pub fn document(cloth: Cloth, repeats: Repeats) -> Text {
   // Stamps run past the edges, and a frame of another shape would show them, so the piece is cut
   // out. Cloths that are pasted into one page share their ids, so the cut is named for its piece.
   piece = "dunes{cloth.seed}x{repeats}"
+
+  // The cotton runs past the cut too, or its own soft edge would leave a hairline between tiles.
+  ground = "x='{-width}' y='{-height}' width='{3 * width}' height='{3 * height}'"
   var out = """
     <svg xmlns='http://www.w3.org/2000/svg' width='1200' height='800' viewBox='0 0 {width} {height}'>
     <title>An Hour Behind the Dunes, no. {cloth.seed}</title>
     <clipPath id='{piece}'><rect width='{width}' height='{height}'/></clipPath>
     <g clip-path='url(#{piece})'>
-    <rect width='{width}' height='{height}' fill='#{cloth.palette.color(:cotton)}'/>
+    <rect {ground} fill='#{cloth.palette.color(:cotton)}'/>
     <g stroke-linecap='round' stroke-linejoin='round'{mirror}>
 
     """
