@@ -63,6 +63,17 @@ def check_tiles(name, text, width, zoom):
     assert holes == 0, f"{name}: the page shows through {holes} pixels of the tiles"
 
 
+def check_neighbors(texts):
+    """Cloths that are pasted into one page have to look as each does alone."""
+    style = "<style>svg { float: left; width: 450px; height: 400px }</style>"
+    rows = screenshot(style + "".join(texts), 450 * len(texts), 400)
+    for i, text in enumerate(texts):
+        part = [row[4 * 450 * i:4 * 450 * (i + 1)] for row in rows]
+        alone = [row[:4 * 450] for row in screenshot(style + text, 450 * len(texts), 400)]
+        unlike = differences(part, alone)
+        assert unlike == 0, f"cloth {i + 1} of a page differs from itself in {unlike} channels"
+
+
 def ticket_checks():
     for name, arguments, frame, cloth in [
         ("wide.svg", "--seed 1", (1920, 1080), (1620, 1080)),
@@ -94,8 +105,10 @@ def drawn_checks(rng):
 
 if __name__ == "__main__":
     skip_without_chromium()
+    neighbors = [held_at(saved("pasted.svg", each), 21) for each in ["-s 1", "-s 7", "-s 1 -r 2"]]
+    checks = [*ticket_checks(), *drawn_checks(random.Random(1)), (check_neighbors, neighbors)]
     with ProcessPoolExecutor(4) as pool:
-        runs = [pool.submit(*check) for check in [*ticket_checks(), *drawn_checks(random.Random(1))]]
+        runs = [pool.submit(*check) for check in checks]
 
     faults = [str(run.exception()) for run in runs if run.exception()]
     assert not faults, "\n".join(faults)
