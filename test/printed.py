@@ -64,6 +64,17 @@ def check_feet(text):
                 assert not (down[i - 1] and down[i]) or soles[i - 1] == soles[i]
 
 
+def check_ids(texts):
+    """Any of these can share a page: each refers only to its own ids, and no other has them."""
+    taken = set()
+    for text in texts:
+        ids = re.findall(rb" id='([^']*)'", text)
+        assert len(set(ids)) == len(ids)
+        assert set(re.findall(rb"(?:href='|url\()#([^')]*)", text)) == set(ids)
+        assert taken.isdisjoint(ids), f"two cloths both have the id {min(taken & set(ids))}"
+        taken.update(ids)
+
+
 cloths = [cloth("--seed", str(seed)) for seed in range(20)]
 cloths.append(cloth("--seed", str(2**64 - 1), "--repeats", "16"))
 for text in cloths:
@@ -71,8 +82,11 @@ for text in cloths:
     check_feet(text)
     check_trimmed(text)
 
-for repeats in range(2, 16):
-    check_trimmed(cloth("--seed", str(repeats), "--repeats", str(repeats)))
+yardage = [cloth("--seed", str(n), "--repeats", str(n)) for n in range(2, 16)]
+for text in yardage:
+    check_trimmed(text)
+
+check_ids(cloths + yardage)
 
 assert len({text.split(b"</title>")[1] for text in cloths}) == len(cloths)
 assert cloth("--seed", "3", "--out", "saved.svg") == b""
