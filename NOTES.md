@@ -19,4 +19,5 @@ None.
 - The band along the top has a star or a sun for each hour, and a rose spot marks the present one.
 - The great dunes cross the cloth once a day, as the caravan does, so it never gains on them.
 - The veins belong to the cloth, and don't move with the dunes.
+- Different cloths can be pasted into one page, and each keeps its own pattern.
 - `--out` replaces a file that's already there.

@@ -17,11 +17,11 @@ pub fn document(cloth: Cloth, repeats: Repeats) -> Text {
   height = repeats * yardage.height * tenths
   mirror = if cloth.is_mirrored { " transform='matrix(-1 0 0 1 {width} 0)'" } else { "" }
 
-  // Stamps run past the edges, and a frame of another shape would show them, so the piece is cut
-  // out. Cloths that are pasted into one page share their ids, so the cut is named for its piece.
+  // Cloths that are pasted into one page share its ids, so each id begins with its piece's name.
   piece = "dunes{cloth.seed}x{repeats}"
 
-  // The cotton runs past the cut too, or its own soft edge would leave a hairline between tiles.
+  // Stamps run past the edges, where a frame of another shape would show them, so the piece is
+  // clipped. The cotton runs past too, or its own soft edge would leave a hairline between tiles.
   ground = "x='{-width}' y='{-height}' width='{3 * width}' height='{3 * height}'"
   var out = """
     <svg xmlns='http://www.w3.org/2000/svg' width='1200' height='800' viewBox='0 0 {width} {height}'>
@@ -33,10 +33,11 @@ pub fn document(cloth: Cloth, repeats: Repeats) -> Text {
 
     """
 
-  for id, stamp in cloth.stamps {
-    out.add("<defs><g id='s{id}'>{element(stamp.figure, cloth.palette)}</g></defs>\n")
+  for i, stamp in cloth.stamps {
+    id = "{piece}s{i}"
+    out.add("<defs><g id='{id}'>{element(stamp.figure, cloth.palette)}</g></defs>\n")
     for (x, y) in stamp.offsets(repeats) {
-      out.add("<use href='#s{id}' x='{x * tenths}' y='{y * tenths}'/>\n")
+      out.add("<use href='#{id}' x='{x * tenths}' y='{y * tenths}'/>\n")
     }
   }
 
