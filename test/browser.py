@@ -19,13 +19,20 @@ def skip_without_chromium():
 
 
 def held_at(text, seconds):
-    """An image can't be paused, so this starts the day at `seconds` and slows it a million times."""
+    """An image can't be paused, so this starts its day at `seconds` and ends it at once.
+
+    It's also slowed a million times, so that it makes no difference when the screenshot is taken.
+    """
     assert "dur='60s'" in text
-    return text.replace("dur='60s'", f"dur='60000000s' begin='-{round(seconds * 1e6)}s'")
+    timing = f"dur='60000000s' begin='-{round(seconds * 1e6)}s' end='1ms' fill='freeze'"
+    return text.replace("dur='60s'", timing)
 
 
 def screenshot(body, width, height, cloth="", zoom=1):
-    """Returns rows of RGBA bytes. The page can load `cloth` as cloth.svg."""
+    """Returns rows of RGBA bytes. The page can load `cloth` as cloth.svg.
+
+    Hold every cloth still, because Chromium sometimes hangs on a screenshot of one that's playing.
+    """
     with tempfile.TemporaryDirectory(dir=".") as name:
         folder = Path(name).resolve()
         (folder / "cloth.svg").write_text(cloth)

@@ -83,8 +83,9 @@ def ticket_checks():
     ]:
         yield check_frame, name, held_at(saved(name, arguments), 0), as_image, frame, cloth
 
+    tile = held_at(saved("tile.svg", ""), 0)
     for zoom in [1, 1.1]:
-        yield check_tiles, f"tile.svg at zoom {zoom}", saved("tile.svg", ""), 690, zoom
+        yield check_tiles, f"tile.svg at zoom {zoom}", tile, 690, zoom
 
 
 def drawn_checks(rng):
