@@ -1,3 +1,4 @@
+import crc
 import server/scenarios { CommandResult, read_file, run_command }
 
 fn with_tool(scene: fn()) { scenarios.run(main, autostart: false, scene) }
@@ -36,4 +37,27 @@ test "the seed is 1 unless another is given" with scenarios {
     expect run_command("") == run_command("-s 1")
     expect run_command("-s 18446744073709551615").stdout.contains("no. 18446744073709551615<")
   })
+}
+
+// People keep a seed in place of its cloth, so these sums must not follow the code. Even drawing
+// two random numbers in another order gives every seed a new cloth. Change a sum only if the markup
+// has changed and the picture hasn't, or if the owner has asked for other cloths.
+test "a command prints what it always has" with scenarios {
+  with_tool(() => {
+    for (arguments, sum) in [
+      ("", 0x2ef7c3fa),
+      ("--seed 7", 0x0682726e),
+      ("--seed 8 --repeats 2", 0xdda584bf),
+      ("--seed 18446744073709551615 --repeats 16", 0xbc870c8d),
+    ] {
+      expect crc.crc32(0, run_command(arguments).stdout) == sum
+    }
+  })
+}
+
+test "the first hundred seeds give the cloths that they always have" {
+  set_time_limit(120s)
+  var sum: u32 = 0
+  for seed in 0..100 { sum = crc.crc32(sum, svg.document(Cloth(u64(seed)), 1)) }
+  expect sum == 0x8f7a1774
 }

@@ -4,6 +4,7 @@ import os
 import re
 import subprocess
 import xml.etree.ElementTree as ET
+import zlib
 
 SVG = "{http://www.w3.org/2000/svg}"
 SPAN = 6000
@@ -87,6 +88,9 @@ for text in yardage:
     check_trimmed(text)
 
 check_ids(cloths + yardage)
+
+# The optimized program has to keep its cloths too. src/main.tests says when a sum may change.
+assert zlib.crc32(b"".join(cloths + yardage)) == 0x2514f07c, "a seed's cloth has changed"
 
 assert len({text.split(b"</title>")[1] for text in cloths}) == len(cloths)
 assert cloth("--seed", "3", "--out", "saved.svg") == b""
