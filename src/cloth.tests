@@ -2,6 +2,7 @@
 import ./figure { Figure, Paint }
 import ./geometry { Bounds, Line, Point, point }
 import ./motion { Track }
+import ./viewer { Color, Ink, Print }
 
 data Shape { paint: Paint, points: Line }
 
@@ -58,6 +59,37 @@ test "the day ends on the picture that it began with" (seed: u64) {
   }
 
   expect unmatched.is_empty()
+}
+
+fn ink_of(paint: Paint, palette: Palette) -> Ink {
+  match paint {
+    :fill(dye) => Ink { color: Color(palette.color(dye)), width: none }
+    :stroke(dye, width) | :dots(dye, width, _) => Ink {
+      color: Color(palette.color(dye)),
+      width: (width * 10).round() / 10,
+    }
+  }
+}
+
+// This carries the other tests' findings over to the SVG. Rounding lengths and angles to tenths
+// moves a point by less than a third of a unit.
+test "the SVG shows the cloth that was designed" (seed: u64) {
+  set_time_limit(120s)
+  (designed, print) = (Cloth(seed), Print(seed))
+  expect print.ground == Color(designed.palette.color(:cotton))
+  expect print.is_mirrored == designed.is_mirrored and print.blocks.size == designed.stamps.size
+  for i, stamp in designed.stamps {
+    expect print.blocks[i].offsets == stamp.offsets(1).map(((x, y)) => point(F64(x), F64(y)))
+    for hour in [0, 1, 6, 8, 9, 11, 17, 24] {
+      (meant, shown) = (shapes(stamp.figure, hour * 2500), print.blocks[i].shapes(hour * 2500))
+      expect shown.map(shape => shape.ink)
+        == meant.map(shape => ink_of(shape.paint, designed.palette))
+      for j, shape in meant {
+        expect shown[j].points.size == shape.points.size
+        expect every k, at in shape.points { (shown[j].points[k] - at).length() < 0.33 }
+      }
+    }
+  }
 }
 
 fn flips(drawn: Figure) -> List<Track<F64>> {
