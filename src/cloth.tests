@@ -63,11 +63,12 @@ test "the day ends on the picture that it began with" (seed: u64) {
 
 fn ink_of(paint: Paint, palette: Palette) -> Ink {
   match paint {
-    :fill(dye) => Ink { color: Color(palette.color(dye)), width: none }
-    :stroke(dye, width) | :dots(dye, width, _) => Ink {
+    :fill(dye) => Ink { color: Color(palette.color(dye)) }
+    :stroke(dye, width) => Ink {
       color: Color(palette.color(dye)),
       width: (width * 10).round() / 10,
     }
+    :dots(dye, width, pitch) => Ink { ..ink_of(:stroke(dye, width), palette), pitch }
   }
 }
 

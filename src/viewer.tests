@@ -113,17 +113,23 @@ pub fn Color.new(digits: Str) -> Color {
   Color { red: all / 65_536, green: all / 256 % 256, blue: all % 256 }
 }
 
-// `width` is a stroke's, and is none for a fill. A row of dots counts as a whole stroke.
-pub data Ink { color: Color, width: F64? }
+// A fill has no `width`, and only a row of dots has a `pitch`.
+pub data Ink { color: Color, width: F64? = none, pitch: F64? = none }
 
 fn read_ink(tag: Tag) -> Ink {
   if tag.text("fill") != "none" {
     tag.confirm("path", "fill d")
-    return Ink { color: Color(tag.text("fill")[1..]), width: none }
+    return Ink { color: Color(tag.text("fill")[1..]) }
   }
 
   tag.confirm("path", "fill stroke stroke-width stroke-dasharray d")
-  Ink { color: Color(tag.text("stroke")[1..]), width: tag.length("stroke-width") }
+  pitch = tag.attributes.get("stroke-dasharray").map(dashes => {
+    [dash, gap] = numbers(dashes) else panic("{dashes} isn't a row of dots")
+    expect dash == 0 and gap > 0
+    gap / 10
+  })
+
+  Ink { color: Color(tag.text("stroke")[1..]), width: tag.length("stroke-width"), pitch }
 }
 
 type Transform = translate | rotate | scale
@@ -206,11 +212,28 @@ fn transformed(take shapes: List<Shape>, kind: Transform, amount: Point) -> List
   shapes
 }
 
+pub type Motion = slide | turn | flip | bend
+
+fn Node.motions(self) -> List<Motion> {
+  match self {
+    :path(_, _) => []
+    :bent(_, _) => [:bend]
+    :group(parts) => parts.flat_map(part => part.motions())
+    :fixed(_, _, inner) => inner.motions()
+    :moving(:translate, _, inner) => [Motion.slide] + inner.motions()
+    :moving(:rotate, _, inner) => [Motion.turn] + inner.motions()
+    :moving(:scale, _, inner) => [Motion.flip] + inner.motions()
+  }
+}
+
 // A figure, and each place where it's printed.
 pub type Block { node: Node, pub readonly offsets: List<Point> }
 
 // The day's last moment is 60,000.
 pub fn Block.shapes(self, ms: Int) -> List<Shape> { @node.shapes(ms) }
+
+// Lists the block's animations, each before those inside it.
+pub fn Block.motions(self) -> List<Motion> { @node.motions() }
 
 // A mirrored cloth is seen from behind, so that the wind always blows to the right.
 pub data Print { size: Point, ground: Color, is_mirrored: Bool, blocks: List<Block> }
@@ -262,7 +285,7 @@ test "an animation is read as a browser plays it" {
   // The second spline is CSS's `ease`, which is 80.24% of the way there at half time.
   for (ms, tip) in [(0, point(1, 2)), (15_000, point(6, 2)), (45_000, point(11, 10.024))] {
     [shape] = read_node(tag).shapes(ms) else panic("there's one path")
-    expect shape.ink == Ink { color: Color { red: 255, green: 128, blue: 0 }, width: none }
+    expect shape.ink == Ink { color: Color { red: 255, green: 128, blue: 0 } }
     expect (shape.points[1] - tip).length() < 0.001
   }
 }

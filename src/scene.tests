@@ -1,0 +1,148 @@
+// Works out what can be seen on a printed cloth at one moment.
+import ./geometry { Bounds, Line, Point, point }
+import ./viewer { Color, Ink, Print, Shape }
+
+// One impression of a shape. `block` says which of the print's blocks it's from.
+type Mark { shape: Shape, block: Size, box: Bounds }
+
+// Each square of the picture lists the marks that may reach it, from the lowest to the highest.
+pub type Scene {
+  size: Point,
+  ground: Color,
+  marks: List<Mark>,
+  squares: Map<(Int, Int), List<Size>>,
+}
+
+fn square(length: F64) -> Int {
+  (length / 50).floor().to_int() else panic("a length is finite")
+}
+
+pub fn Scene.new(print: Print, ms: Int) -> Scene {
+  var scene = Scene { size: print.size, ground: print.ground, marks: [], squares: Map() }
+  for i, block in print.blocks {
+    shapes = block.shapes(ms)
+    for offset in block.offsets {
+      for shape in shapes { scene.stamp(shape, offset, i) }
+    }
+  }
+
+  scene
+}
+
+fn Scene.stamp(edit self, shape: Shape, offset: Point, block: Size) {
+  moved = Shape { ink: shape.ink, points: shape.points.map(at => at + offset) }
+  box = box_of([moved])
+  for x in square(max(box.low.x, 0))..=square(min(box.high.x, @size.x)) {
+    for y in square(max(box.low.y, 0))..=square(min(box.high.y, @size.y)) {
+      @squares.get_or_insert((x, y), []).push(@marks.size)
+    }
+  }
+
+  @marks.push(Mark { shape: moved, block, box })
+}
+
+pub fn box_of(shapes: [Shape]) -> Bounds {
+  Bounds.around(shapes.flat_map(shape => {
+    (bare, spread) = (Bounds.around(shape.points), (shape.ink.width else 0) / 2)
+    [bare.low - point(spread, spread), bare.high + point(spread, spread)]
+  }))
+}
+
+fn distance_to_segment(at: Point, from: Point, to: Point) -> F64 {
+  (along, off) = (to - from, at - from)
+  squared = along.x * along.x + along.y * along.y
+  share = if squared == 0 { 0.0 } else { (off.x * along.x + off.y * along.y) / squared }
+  (off - along * share.clamp(0, 1)).length()
+}
+
+fn dots(points: Line, pitch: F64) -> Line {
+  var centers = Line(), ahead = 0.0
+  for i in 1..points.size {
+    step = points[i] - points[i - 1]
+    while ahead < step.length() {
+      centers.push(points[i - 1] + step * (ahead / step.length()))
+      ahead += pitch
+    }
+
+    ahead -= step.length()
+  }
+
+  centers
+}
+
+// SVG fills the points that an outline winds around.
+fn encloses(outline: Line, at: Point) -> Bool {
+  var winding = 0, from = outline[outline.size - 1]
+  for to in outline {
+    if (from.y <= at.y) != (to.y <= at.y) {
+      crossing = from.x + (to.x - from.x) * (at.y - from.y) / (to.y - from.y)
+      if at.x < crossing {
+        winding += if from.y < to.y { 1 } else { -1 }
+      }
+    }
+
+    from = to
+  }
+
+  winding != 0
+}
+
+fn Mark.covers(self, at: Point) -> Bool {
+  if not (@box.low.x <= at.x <= @box.high.x and @box.low.y <= at.y <= @box.high.y) { return false }
+  points = @shape.points
+  width = @shape.ink.width else return encloses(points, at)
+  if @shape.ink.pitch is some(pitch) {
+    return dots(points, pitch).any(center => (at - center).length() <= width / 2)
+  }
+
+  any i in 1..points.size {
+    distance_to_segment(at, points[i - 1], points[i]) <= width / 2
+  }
+}
+
+// Looks at the highest mark at a point, among those of the blocks before `below`. A point beyond an
+// edge is looked for where it comes in at the other.
+fn Scene.top(self, anywhere: Point, below: Int = Int.max_value()) -> (Color, Size?) {
+  laps = point((anywhere.x / @size.x).floor(), (anywhere.y / @size.y).floor())
+  at = anywhere - point(laps.x * @size.x, laps.y * @size.y)
+  near = @squares.get((square(at.x), square(at.y))) else return (@ground, none)
+  found = near.last_where(i => @marks[i].block < below and @marks[i].covers(at))
+    else return (@ground, none)
+  (@marks[found].shape.ink.color, @marks[found].block)
+}
+
+pub fn Scene.color(self, at: Point) -> Color { @top(at).0 }
+
+// Spreads points evenly over a box. No two share a row or a column, so a thin shape gets some too.
+pub fn spread_over(box: Bounds) -> Line {
+  size = box.high - box.low
+  List.filled_by(
+    89,
+    i => box.low + point(size.x * (F64(i) + 0.5), size.y * (F64(i * 55 % 89) + 0.5)) / 89,
+  )
+}
+
+// Returns how much of a block's filled shape can be seen. It's seen where the block is on top, and
+// the cloth would be another color without it.
+pub fn Scene.share_seen(self, block: Size, shape: Shape) -> F64 {
+  inside = spread_over(box_of([shape])).filter(at => encloses(shape.points, at))
+  seen = inside.count(at => {
+    (color, top) = @top(at)
+    top == block and color != @top(at, below: block).0
+  })
+
+  F64(seen) / F64(inside.size)
+}
+
+test "a shape isn't seen under another, or on its own color" {
+  var scene = Scene { size: point(100, 100), ground: Color("ffffff"), marks: [], squares: Map() }
+  shapes = [(0.0, "ff0000"), (20.0, "00ff00"), (30.0, "00ff00")].map(((left, digits)) => {
+    box = Bounds { low: point(left, 0), high: point(left + 40, 40) }
+    Shape { ink: Ink { color: Color(digits) }, points: box.corners() }
+  })
+
+  for i, shape in shapes { scene.stamp(shape, point(0, 0), i) }
+  for i, share in [0.5, 0.25, 0.25] { expect (scene.share_seen(i, shapes[i]) - share).abs() < 0.02 }
+  expect [10.0, 25.0, 80.0, 110.0].map(x => scene.color(point(x, 5)))
+    == ["ff0000", "00ff00", "ffffff", "ff0000"].map(digits => Color(digits))
+}
