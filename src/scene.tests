@@ -122,10 +122,14 @@ pub fn spread_over(box: Bounds) -> Line {
   )
 }
 
+pub fn points_in(shape: Shape) -> Line {
+  spread_over(box_of([shape])).filter(at => encloses(shape.points, at))
+}
+
 // Returns how much of a block's filled shape can be seen. It's seen where the block is on top, and
 // the cloth would be another color without it.
 pub fn Scene.share_seen(self, block: Size, shape: Shape) -> F64 {
-  inside = spread_over(box_of([shape])).filter(at => encloses(shape.points, at))
+  inside = points_in(shape)
   seen = inside.count(at => {
     (color, top) = @top(at)
     top == block and color != @top(at, below: block).0

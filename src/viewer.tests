@@ -113,6 +113,20 @@ pub fn Color.new(digits: Str) -> Color {
   Color { red: all / 65_536, green: all / 256 % 256, blue: all % 256 }
 }
 
+// What a person would call a color. `glow` is a bright yellow, and `night` a very dark blue.
+pub type Hue = cream | glow | ochre | green | rose | night | blue
+
+pub fn Color.hue(self) -> Hue {
+  if @blue > max(@red, @green) {
+    return if @blue < 96 { :night } else { :blue }
+  }
+
+  if @green > @red { return :green }
+  if @green > @blue >= 170 { return :cream }
+  if @green - @blue < 60 { return :rose }
+  if @red >= 240 and @green >= 208 { :glow } else { :ochre }
+}
+
 // A fill has no `width`, and only a row of dots has a `pitch`.
 pub data Ink { color: Color, width: F64? = none, pitch: F64? = none }
 
