@@ -5,6 +5,8 @@ import ./geometry { Bounds, Line, Point, point }
 import ./scene { Scene, box_of, points_in, spread_over }
 import ./viewer { Block, Hue, Print, Shape }
 
+const hour_ms = 2500
+
 fn is_patch(block: Block) -> Bool { block.motions() == [:slide, :turn] }
 
 // From eight in the morning, round the end of the loop, to three at night.
@@ -140,5 +142,171 @@ test "the oasis has palms, each with a green crown and a trunk down to the road"
     trunk = trunk_below(crown[0].shape.points[0], cups)
     expect crown.size >= 6 and view.shows(:green, crown)
     expect box_around(trunk).high.y > 830 and view.shows(:ochre, trunk)
+  }
+}
+
+// A camel at one moment. It faces the way that its mouth lies from its eye.
+data Beast { box: Bounds, skull: Shape, faces_back: Bool, block: Size }
+
+// Lists the camels from the last to the leader.
+fn camels(print: Print, ms: Int) -> List<Beast> {
+  var found = List<Beast>()
+  for i, block in print.blocks {
+    if block.motions().count(motion => motion == :bend) != 4 { continue }
+    shapes = block.shapes(ms)
+    at = shapes.find_where(shape => shape.ink.color.hue() == :night) else panic("it has no eye")
+    [skull, _ear, eye, mouth] = shapes[at - 2..at + 2] else panic("a head has four parts")
+    faces_back = mouth.points[0].x < eye.points[0].x
+    found.push(Beast { box: box_of(shapes), skull, faces_back, block: i })
+  }
+
+  expect found.size == 5
+  found.sorted_by(beast => beast.box.low.x)
+}
+
+fn Beast.height(self) -> F64 { @box.high.y - @box.low.y }
+
+// The calf takes 600 ms to turn its head.
+type LookingBack = Int where 20_600 <= it <= 22_500
+
+test "the caravan has just passed the printed oasis, and the smallest camel is seen to look back" (
+  seed: u64,
+  ms: LookingBack,
+) {
+  set_time_limit(120s)
+  print = Print(seed)
+  (view, line) = (Scene(print, ms), camels(print, ms))
+  expect line.map(beast => beast.faces_back) == [true, false, false, false, false]
+  expect line[1..].all(beast => line[0].height() < 0.9 * beast.height())
+  expect line.all(beast => view.share_seen(beast.block, beast.skull) > 0.5)
+
+  // A palm may lean over the calf's back, so this goes by what reaches the road.
+  standing = box_around(pieces(print, 20_000).filter(piece => piece.box.high.y > 820))
+  arriving = camels(print, 20_000)
+  expect 0 < arriving[0].box.low.x - standing.high.x < 200 and arriving[4].box.high.x < 1800
+}
+
+// Of the first 3,000 seeds, this one hides the most of the calf's head.
+test "the calf soon walks clear of a frond that hangs over its muzzle" {
+  print = Print(2885)
+  for (ms, share) in [(20_600, 0.5), (21_500, 0.9)] {
+    calf = camels(print, ms)[0]
+    expect Scene(print, ms).share_seen(calf.block, calf.skull) > share
+  }
+}
+
+test "the camels walk on all day, and face ahead but for that one look" (seed: u64) {
+  set_time_limit(120s)
+  print = Print(seed)
+  var before = camels(print, 0)
+  for ms in 1250..=60_000 by 1250 {
+    line = camels(print, ms)
+    for i, beast in line {
+      expect beast.box.high.x > before[i].box.high.x or (i == 0 and ms == 21_250)
+      expect beast.faces_back == (i == 0 and 20_000 < ms < 25_000)
+    }
+
+    before = line
+  }
+}
+
+// The hours at which the patches are at home in the ornament. Hour 0 is the same as hour 24.
+fn is_at_home(hour: Int) -> Bool { hour <= 6 or hour >= 11 }
+
+// Where a rigid block has got to.
+fn place(block: Block, ms: Int) -> Point { block.shapes(ms)[0].points[0] }
+
+// Returns how far one outline is from another of the same shape and bearing, or else none.
+fn gap(from: Line, to: Line) -> Point? {
+  if to.size < from.size { return none }
+  first = to[0] - from[0]
+  for i, at in from {
+    if (to[i] - at - first).length() > 0.5 { return none }
+  }
+
+  first
+}
+
+// A color never quite reaches its outline, and may follow the one in the next repeat.
+fn is_a_little_off(color: Line, outline: Line) -> Bool {
+  off = gap(color, outline) else return false
+  3 < (off - point((off.x / 1800).round() * 1800, 0)).length() < 8
+}
+
+fn is_dyed(block: Block) -> Bool {
+  block.shapes(0).all(shape => shape.ink.color.hue() is :ochre | :green | :rose)
+}
+
+// Whatever slides as a whole, below the band of hours.
+fn is_on_the_dunes(block: Block) -> Bool {
+  block.motions() == [:slide] and box_of(block.shapes(0)).high.y > 100
+}
+
+test "the dunes and all their outlines rest for most of each hour, and then step on" (seed: u64) {
+  set_time_limit(120s)
+  sand = Print(seed).blocks.filter(block => is_on_the_dunes(block) and not is_dyed(block))
+  var ways = List<List<Int>>()
+  for block in sand {
+    steps = List.filled_by(24, hour => {
+      (from, to) = (place(block, hour * hour_ms), place(block, (hour + 1) * hour_ms))
+      expect (place(block, hour * hour_ms + 1500) - from).length() < 0.01
+      (to.x - from.x).round().to_int() else panic("a step is finite")
+    })
+
+    expect steps.all(step => step >= 10)
+    ways.push_unique(steps)
+  }
+
+  // Each layer keeps to one of the three rows or to the road. The great dunes cross the cloth once.
+  expect ways.map(steps => steps.sum()) == [1800, 600, 1200, 600]
+}
+
+test "each wash is an hour behind its dune, and fits it only in the hour before dawn" (seed: u64) {
+  set_time_limit(120s)
+  layers = Print(seed).blocks.filter(is_on_the_dunes)
+  expect layers.count(is_dyed) == 3
+  for wash in layers.filter(is_dyed) {
+    color = wash.shapes(0)[0].points
+    [face] = layers.filter(
+      layer => not is_dyed(layer) and gap(color, layer.shapes(0)[0].points) is not none
+    ) else panic("a wash has one dune")
+
+    for hour in 1..=24 {
+      if hour is 8 | 9 { continue }
+      expect is_a_little_off([place(wash, hour * hour_ms)], [place(face, (hour - 1) * hour_ms)])
+    }
+
+    // The dune starts its next step a little before six.
+    for ms in 0..60_000 by 500 {
+      fits = (place(wash, ms) - place(face, ms)).length() < 0.01
+      if 20_000 <= ms <= 21_500 {
+        expect fits
+      } else if ms < 20_000 or ms > 22_500 {
+        expect not fits
+      }
+    }
+  }
+}
+
+test "each patch has an outline of its own, and is an hour behind it" (seed: u64) {
+  set_time_limit(120s)
+  print = Print(seed)
+  loose = print.blocks.filter(is_patch)
+  drawn = print.blocks.filter(block => {
+    is_on_the_dunes(block)
+      and block.shapes(0)
+        .all(shape => shape.points.first() == shape.points.last() and shape.ink.width is not none)
+  })
+
+  for hour in 1..=24 {
+    if not is_at_home(hour) { continue }
+    var outlines = drawn.flat_map(block => block.shapes((hour - 1) * hour_ms))
+    for patch in loose {
+      color = patch.shapes(hour * hour_ms)[0].points
+      found = outlines.find_where(outline => is_a_little_off(color, outline.points))
+      _ = outlines.swap_remove(found else panic("a patch isn't where an outline was an hour ago"))
+    }
+
+    expect outlines.is_empty()
   }
 }
