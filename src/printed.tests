@@ -310,3 +310,58 @@ test "each patch has an outline of its own, and is an hour behind it" (seed: u64
     expect outlines.is_empty()
   }
 }
+
+fn middle(shape: Shape) -> Point {
+  box = box_of([shape])
+  (box.low + box.high) / 2
+}
+
+// The spot moves on in the last 600 ms of an hour.
+type Resting = Int where 0 <= it <= 1900
+type HourOfLoop = Int where 0 <= it < 24
+
+test "the band has a star or a sun for each hour, and the spot is on the present one" (
+  seed: u64,
+  hour: HourOfLoop,
+  past: Resting,
+) {
+  set_time_limit(120s)
+  print = Print(seed)
+  band = print.blocks.filter(block => box_of(block.shapes(0)).high.y < 45)
+  [row] = band.filter(block => block.shapes(0).size == 24) else panic("there's one row of signs")
+  [spot] = band.filter(block => block.motions() == [:slide]) else panic("there's one spot")
+  signs = row.shapes(0).sorted_by(sign => middle(sign).x)
+  for i, sign in signs {
+    o_clock = (21 + i) % 24
+    expect sign.ink.color.hue() == if 6 <= o_clock < 18 { Hue.ochre } else { Hue.cream }
+    expect (middle(spot.shapes(i * hour_ms + past)[0]) - middle(sign)).length() < 4
+  }
+
+  // The sign shows on the spot, and the spot shows around it.
+  view = Scene(print, hour * hour_ms + past)
+  expect view.share_of(signs[hour].ink.color.hue(), points_in(signs[hour])) > 0.5
+  expect view.share_of(:rose, points_in(spot.shapes(hour * hour_ms + past)[0])) > 0.25
+}
+
+// The veins are printed over everything else, and they keep still.
+fn veins(print: Print) -> List<Line> {
+  last = print.blocks[print.blocks.size - 1]
+  expect last.motions().is_empty() and last.shapes(0).size > 100
+  expect last.shapes(0).all(shape => shape.ink.width is some(width) and 0 < width < 2)
+  last.shapes(0).map(shape => shape.points)
+}
+
+type Bit = Int where 0 <= it < 64
+
+test "every bit of the seed changes all the veins, and the oasis's place" (seed: u64, bit: Bit) {
+  set_time_limit(120s)
+  (one, other) = (Print(seed), Print(seed ^ (u64(1) << bit)))
+  others = veins(other)
+  expect veins(one).all(vein => not others.has(vein))
+
+  // Heights are left out, since another road would change those of the very same oasis.
+  [here, there] = [one, other].map(
+    print => pieces(print, 20_000).map(piece => piece.box.low.x).sorted()
+  ) else panic("there are two")
+  expect here != there
+}
