@@ -4,6 +4,7 @@ import ./cuts { Cut, Hand }
 import ./geometry { Bounds, Line, Point, point }
 import ./scene { Scene, box_of, points_in, spread_over }
 import ./viewer { Block, Hue, Print, Shape }
+import ./yardage { Repeats }
 
 const hour_ms = 2500
 
@@ -364,4 +365,55 @@ test "every bit of the seed changes all the veins, and the oasis's place" (seed:
     print => pieces(print, 20_000).map(piece => piece.box.low.x).sorted()
   ) else panic("there are two")
   expect here != there
+}
+
+type Instant = Int where 0 <= it <= 60_000
+
+test "whatever reaches the piece from another repeat is printed on it" (
+  seed: u64,
+  repeats: Repeats,
+  ms: Instant,
+) {
+  set_time_limit(120s)
+  print = Print(seed, repeats)
+  expect print.size == point(1800, 1200) * F64(repeats)
+  piece = Bounds { low: point(0, 0), high: print.size }
+  for block in print.blocks {
+    expect not block.offsets.is_empty()
+
+    // Impressions overlap in the same order on both sides of an edge.
+    expect block.offsets == block.offsets.sorted_by(at => (at.y, at.x))
+    printed = Set.of(block.offsets.map(at => (at.x.bits(), at.y.bits())))
+    box = box_of(block.shapes(ms))
+    for first in block.offsets.first_items(3) {
+      for row in -2..repeats + 3 {
+        for column in -4..repeats + 5 {
+          at = first + point(F64(1800 * column), F64(1200 * row))
+          if touch(Bounds { low: box.low + at, high: box.high + at }, piece) {
+            expect printed.has((at.x.bits(), at.y.bits()))
+          }
+        }
+      }
+    }
+  }
+}
+
+// Unlike cloth.tests, this sees a jump in which shape is on top, or in which impressions are
+// printed.
+test "the printed day ends looking as it began" (seed: u64) {
+  set_time_limit(120s)
+  print = Print(seed)
+  (first, last) = (Scene(print, 0), Scene(print, 60_000))
+
+  // Rounding can move an edge by a tenth.
+  nearby = geometry.line([(0, 0), (0.15, 0), (-0.15, 0), (0, 0.15), (0, -0.15)])
+  for x in 0..1800 by 200 {
+    for y in 0..1200 by 200 {
+      corner = point(F64(x), F64(y))
+      for at in area(corner, corner + point(200, 200)) {
+        color = last.color(at)
+        expect nearby.any(off => first.color(at + off) == color)
+      }
+    }
+  }
 }
