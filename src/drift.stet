@@ -12,11 +12,13 @@ type Hour = Int where -day.hours <= it <= 2 * day.hours
 const max_sway = 7
 type Sway = Int where -max_sway <= it <= max_sway
 
+type StepTime = Int where 0 < it <= 1000
+
 pub type Drift {
   laps: Laps,
   sways: [(Sway, Sway); day.hours],  // These make each hour's step a little different.
-  step_ms: Int,                      // A step takes this long, and lands on the hour.
-  slip: Point,                       // Even when the colors have caught up, they're this far off.
+  step_ms: StepTime,                 // A step takes this long, and lands on the hour.
+  pub readonly slip: Point,          // Even when the colors have caught up, they're this far off.
 }
 
 pub fn Drift.new(edit rng: Rng, laps: Laps) -> Drift {
@@ -39,6 +41,7 @@ fn Drift.station(self, hour: Hour) -> Station {
 pub proof fn dunes_advance_every_hour(drift: Drift, hour: Hour) {
   require hour < day.hours
   claim drift.station(hour + 1).x > drift.station(hour).x
+  claim drift.sand_at(hour + 1).x > drift.sand_at(hour).x
 }
 
 pub proof fn a_day_moves_dunes_by_whole_spans(drift: Drift, hour: Hour) {
@@ -56,6 +59,12 @@ pub fn Drift.color_at(self, hour: Hour) -> Point { @sand_at(hour - 1) + @slip }
 
 // The sand rests for most of each hour, and then steps.
 pub fn Drift.sand(self) -> Track<Point> {
+  claim never panics
+  claim every hour in 0..=day.hours { result.reaches(@sand_at(hour), hour * day.hour_ms) }
+  claim every hour in 0..day.hours {
+    result.holds(@sand_at(hour), hour * day.hour_ms, hour * day.hour_ms + 1500)
+  }
+
   var frames: List<Keyframe<Point>> = [Keyframe { ms: 0, value: @sand_at(0) }]
   for hour in 1..=day.hours {
     frames.push(Keyframe { ms: hour * day.hour_ms - @step_ms, value: @sand_at(hour - 1) })
@@ -67,6 +76,15 @@ pub fn Drift.sand(self) -> Track<Point> {
 
 // A wash of color slides after the sand all day. Only in the oasis's hour does it fit exactly.
 pub fn Drift.wash(self) -> Track<Point> {
+  claim never panics
+  claim every hour in 0..=day.hours {
+    if hour != 8 and hour != 9 {
+      result.reaches(@sand_at(hour - 1) + @slip, hour * day.hour_ms)
+    }
+  }
+
+  claim result.holds(@sand_at(8), 20_000, 22_500)
+
   var frames = List.filled_by(day.hours + 1, hour => {
     is_lined_up = hour == day.oasis_hour or hour == day.dawn
     value = if is_lined_up { @sand_at(day.oasis_hour) } else { @color_at(hour) }

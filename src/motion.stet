@@ -16,6 +16,21 @@ pub data Track<T> { frames: List<Keyframe<T>> }
   where frames.size >= 2 and frames[0].ms == 0 and frames[frames.size - 1].ms == day.length_ms,
     every i in 1..frames.size { frames[i - 1].ms < frames[i].ms }
 
+// The track has a keyframe with this value at this moment.
+pub spec fn Track.reaches<T>(self, value: T, ms: Int) -> Bool {
+  any frame in @frames { frame.ms == ms and identical(frame.value, value) }
+}
+
+// The track keeps this value all the way from one moment to the other.
+pub spec fn Track.holds<T>(self, value: T, from: Int, to: Int) -> Bool {
+  any i in 1..@frames.size {
+    @frames[i - 1].ms <= from
+      and to <= @frames[i].ms
+      and identical(@frames[i - 1].value, value)
+      and identical(@frames[i].value, value)
+  }
+}
+
 // Spreads the values evenly over the day, from its first moment to its last.
 pub fn evenly<T: Copy>(values: [T]) -> Track<T> {
   require values.size >= 2

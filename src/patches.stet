@@ -69,6 +69,13 @@ fn Patch.journey(self) -> Journey {
 }
 
 fn Patch.route(self) -> Track<Point> {
+  // It's an hour behind its outline until three at night, and again from eight in the morning.
+  claim every hour in 0..=day.hours {
+    if hour <= 6 or hour >= 11 {
+      result.reaches(@home.at + (@drift.sand_at(hour - 1) + @drift.slip), hour * day.hour_ms)
+    }
+  }
+
   journey = @journey()
   var frames = List.filled_by(parting_hour + 1, hour => @trailing(hour))
   frames.extend([
@@ -110,6 +117,8 @@ pub fn Patch.stamp(self, hand: Hand) -> Stamp {
 
 // The outlines are part of the indigo print, so they step with the sand.
 pub fn outlines(patches: [Patch], motif: Motif, design: Ornament, hand: Hand) -> Stamp {
+  claim result.figure is :sliding(track, _) and identical(track, design.drift(motif).sand())
+
   var lines = List<Line>()
   for patch in patches {
     if ornament.motif(patch.kind.cut) != motif { continue }
