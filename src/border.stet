@@ -28,6 +28,11 @@ fn sign(hour: Int) -> Figure {
 }
 
 fn spot() -> Figure {
+  // It rests on the present hour's seat, until it's time to move to the next.
+  claim result is :sliding(track, _) and every hour in 0..day.hours {
+    track.holds(seat(hour), hour * day.hour_ms, hour * day.hour_ms + 1900)
+  }
+
   var frames: List<Keyframe<Point>> = [Keyframe { ms: 0, value: seat(0) }]
   for hour in 1..=day.hours {
     frames.push(Keyframe { ms: hour * day.hour_ms - 600, value: seat(hour - 1) })

@@ -147,6 +147,9 @@ fn Camel.head(self) -> Figure {
 
 // The calf looks round as the oasis's hour strikes, and keeps looking while it comes apart.
 fn glance(ahead: F64, back: F64) -> Track<F64> {
+  claim result.holds(ahead, 0, 20_000) and result.holds(ahead, 25_000, 60_000)
+  claim result.holds(back, 20_600, 22_500)
+
   (whole, dawn) = (day.oasis_hour * day.hour_ms, day.dawn * day.hour_ms)
   moments = [
     (0, ahead),

@@ -16,6 +16,13 @@ const bearers = 4
 
 // Lists the camels from the last to the leader.
 pub fn muster(edit rng: Rng, road: Road) -> List<Camel> {
+  claim result.size == 5
+  claim every i, each in result {
+    (each.role is :calf) == (i == 0) and (each.walker.gait == :toddle) == (i == 0)
+  }
+
+  claim every i in 1..result.size { result[i - 1].walker.start < result[i].walker.start }
+
   on_sand = (calf_x - road.drift.sand_at(day.oasis_hour).x).to_int() else panic("it's on the cloth")
   var start = on_sand / grain - day.oasis_hour * gait.ticks / day.hours
   var camels: List<Camel> = [Camel { walker: Walker { gait: :toddle, start }, role: :calf }]
@@ -44,6 +51,10 @@ fn rope(led: Camel, leader: Camel, road: Road) -> Figure {
 
 // Everything here rides on the road's own track, which is what keeps the feet on the sand.
 pub fn stamps(camels: [Camel], road: Road) -> List<Stamp> {
+  claim every stamp in result {
+    stamp.figure is :sliding(track, _) and identical(track, road.drift.sand())
+  }
+
   var figures = List<Figure>()
   for i in 2..camels.size { figures.push(rope(camels[i - 1], camels[i], road)) }
   for each in camels { figures.push(each.figure(road)) }

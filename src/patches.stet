@@ -18,13 +18,26 @@ pub data Patch { kind: Kind, drift: Drift, home: Pose, place: Pose }
 
 // Gives every piece of the oasis a home in the ornament. The kinds stay in the oasis's order.
 pub fn scatter(pieces: [Piece], design: Ornament) -> List<Patch> {
+  claim result.size == pieces.size
+  claim every patch in result {
+    identical(patch.drift, design.drift(ornament.motif(patch.kind.cut)))
+  }
+
   var patches = List<Patch>()
-  for kind, alike in pieces.group_by(piece => piece.kind) {
+  groups = pieces.group_by(piece => piece.kind)
+  for kind, alike in groups {
+    invariant patches.size == pieces.count(piece => not _rest.has(piece.kind))
+
+    prove alike.size == pieces.count(piece => piece.kind == kind)
+
     // Pairing them off from left to right keeps the journeys short.
     drift = design.drift(ornament.motif(kind.cut))
     places = alike.map(piece => piece.pose).sorted_by(place => place.at.x)
     nearest = homes(kind, alike.size, design).map(home => beside_oasis(home, drift))
+    spec before = patches.size
     for i, home in nearest.sorted_by(each => each.at.x) {
+      invariant patches.size == before + i
+
       patches.push(Patch { kind, drift, home, place: places[i] })
     }
   }
@@ -76,6 +89,9 @@ fn Patch.route(self) -> Track<Point> {
     }
   }
 
+  // It stands in the oasis from five until six.
+  claim result.holds(@place.at, 20_000, 22_500)
+
   journey = @journey()
   var frames = List.filled_by(parting_hour + 1, hour => @trailing(hour))
   frames.extend([
@@ -90,6 +106,9 @@ fn Patch.route(self) -> Track<Point> {
 
 // A patch turns only on its journeys, and by the shorter way.
 fn Patch.bearing(self) -> Track<F64> {
+  claim result.holds(@home.angle, 0, 15_000) and result.holds(@home.angle, 27_500, 60_000)
+  claim result.holds(result.frames[2].value, 20_000, 22_500)
+
   journey = @journey()
   placed = @place.angle - nearest_multiple(@place.angle - @home.angle, 360)
   Track {
@@ -111,6 +130,12 @@ fn swatch(kind: Kind, hand: Hand) -> Figure {
 }
 
 pub fn Patch.stamp(self, hand: Hand) -> Stamp {
+  // It's one swatch that only slides and turns, so it can't grow or change color.
+  claim result.figure is :sliding(path, :turning(angles, inner))
+    and identical(path, @route())
+    and identical(angles, @bearing())
+    and identical(inner, swatch(@kind, hand))
+
   turned = Figure.turning(@bearing(), swatch(@kind, hand))
   Stamp { figure: :sliding(@route(), turned), pitch: :each_repeat }
 }

@@ -43,6 +43,10 @@ fn Road.contour(self, depth: F64, end: Size = yardage.span) -> Line {
 }
 
 pub fn Road.stamps(self) -> List<Stamp> {
+  claim every stamp in result {
+    stamp.figure is :sliding(track, _) and identical(track, @drift.sand())
+  }
+
   ripples = List.filled_by(13, i => @contour(22 + 17 * F64(i)))
   layers: List<Figure> = [
     :mark([@body()], :fill(:dusk)),
