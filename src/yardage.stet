@@ -33,18 +33,52 @@ fn impressions(low: Coordinate, high: Coordinate, pitch: Distance, extent: Dista
 
 fn whole(x: F64) -> Int { x.to_int() else panic("a figure's bounds are finite") }
 
+// Lists the impressions of `left..=right` by `top..=bottom` that touch the piece, row by row.
+fn touching(
+  left: Coordinate,
+  right: Coordinate,
+  top: Coordinate,
+  bottom: Coordinate,
+  pitch: Pitch,
+  repeats: Repeats,
+) -> List<(Int, Int)> {
+  claim every column: Int, row: Int {
+    (x, y) = (column * pitch.distance, row * height)
+    is_across = right + x >= 0 and left + x <= repeats * width
+    is_down = bottom + y >= 0 and top + y <= repeats * height
+    if is_across and is_down {
+      any at in result { at.0 == x and at.1 == y }
+    }
+  }
+
+  columns = impressions(left, right, pitch.distance, repeats * width)
+  rows = impressions(top, bottom, height, repeats * height)
+  var offsets = List<(Int, Int)>()
+  for row in rows.0..rows.1 + 1 {
+    invariant every r in rows.0..row, c in columns.0..=columns.1 {
+      any at in offsets { at.0 == c * pitch.distance and at.1 == r * height }
+    }
+
+    for column in columns.0..columns.1 + 1 {
+      invariant every r in rows.0..row, c in columns.0..=columns.1 {
+        any at in offsets { at.0 == c * pitch.distance and at.1 == r * height }
+      }
+
+      invariant every c in columns.0..column {
+        any at in offsets { at.0 == c * pitch.distance and at.1 == row * height }
+      }
+
+      offsets.push((column * pitch.distance, row * height))
+    }
+  }
+
+  offsets
+}
+
 // Returns each offset at which the stamp shows at some time of day.
 pub fn Stamp.offsets(self, repeats: Repeats) -> List<(Int, Int)> {
   bounds = @figure.bounds()
   (left, right) = (whole(bounds.low.x.floor()), whole(bounds.high.x.ceil()))
   (top, bottom) = (whole(bounds.low.y.floor()), whole(bounds.high.y.ceil()))
-  columns = impressions(left, right, @pitch.distance, repeats * width)
-  rows = impressions(top, bottom, height, repeats * height)
-
-  var offsets = List<(Int, Int)>()
-  for row in rows.0..=rows.1 {
-    for column in columns.0..=columns.1 { offsets.push((column * @pitch.distance, row * height)) }
-  }
-
-  offsets
+  touching(left, right, top, bottom, @pitch, repeats)
 }
