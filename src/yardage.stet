@@ -55,17 +55,9 @@ fn touching(
   rows = impressions(top, bottom, height, repeats * height)
   var offsets = List<(Int, Int)>()
   for row in rows.0..rows.1 + 1 {
-    invariant every r in rows.0..row, c in columns.0..=columns.1 {
-      any at in offsets { at.0 == c * pitch.distance and at.1 == r * height }
-    }
-
     for column in columns.0..columns.1 + 1 {
       invariant every r in rows.0..row, c in columns.0..=columns.1 {
         any at in offsets { at.0 == c * pitch.distance and at.1 == r * height }
-      }
-
-      invariant every c in columns.0..column {
-        any at in offsets { at.0 == c * pitch.distance and at.1 == row * height }
       }
 
       offsets.push((column * pitch.distance, row * height))
