@@ -13,7 +13,7 @@ fn is_patch(block: Block) -> Bool { block.motions() == [:slide, :turn] }
 // From eight in the morning, round the end of the loop, to three at night.
 type AtHome = Int where 27_500 <= it <= 75_000
 
-// Patches overlap in the ornament. Of 1,500 seeds, the most hidden one showed about a third.
+// Patches overlap in the ornament. Of 1,500 seeds, the most hidden one showed two fifths.
 test "at least a quarter of every patch can be seen by day" (seed: u64, moment: AtHome) {
   set_time_limit(120s)
   (print, ms) = (Print(seed), moment % 60_000)

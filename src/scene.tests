@@ -113,17 +113,26 @@ fn Scene.top(self, anywhere: Point, below: Int = Int.max_value()) -> (Color, Siz
 
 pub fn Scene.color(self, at: Point) -> Color { @top(at).0 }
 
-// Spreads points evenly over a box. No two share a row or a column, so a thin shape gets some too.
-pub fn spread_over(box: Bounds) -> Line {
+// Returns the `i`th point of a sequence that fills a box evenly, however early it's cut off.
+fn scattered(box: Bounds, i: Int) -> Point {
+  (x, y) = (0.5 + F64(i) * 0.7548776662, 0.5 + F64(i) * 0.5698402910)
   size = box.high - box.low
-  List.filled_by(
-    89,
-    i => box.low + point(size.x * (F64(i) + 0.5), size.y * (F64(i * 55 % 89) + 0.5)) / 89,
-  )
+  box.low + point(size.x * (x - x.floor()), size.y * (y - y.floor()))
 }
 
+pub fn spread_over(box: Bounds) -> Line { List.filled_by(100, i => scattered(box, i)) }
+
+// A thin shape gets as many points as any other, or a vein or two could seem to hide it.
 pub fn points_in(shape: Shape) -> Line {
-  spread_over(box_of([shape])).filter(at => encloses(shape.points, at))
+  var inside = Line()
+  box = box_of([shape])
+  for i in 0..10_000 {
+    at = scattered(box, i)
+    if encloses(shape.points, at) { inside.push(at) }
+    if inside.size == 100 { return inside }
+  }
+
+  panic("a shape has next to no area")
 }
 
 // Returns how much of a block's filled shape can be seen. It's seen where the block is on top, and
@@ -149,4 +158,9 @@ test "a shape isn't seen under another, or on its own color" {
   for i, share in [0.5, 0.25, 0.25] { expect (scene.share_seen(i, shapes[i]) - share).abs() < 0.02 }
   expect [10.0, 25.0, 80.0, 110.0].map(x => scene.color(point(x, 5)))
     == ["ff0000", "00ff00", "ffffff", "ff0000"].map(digits => Color(digits))
+}
+
+test "a thin shape on a slant gets its full number of points" {
+  sliver = geometry.line([(0, 0), (2, 0), (52, 70), (50, 70)])
+  expect points_in(Shape { ink: Ink { color: Color("ffffff") }, points: sliver }).size == 100
 }
