@@ -243,6 +243,18 @@ fn is_on_the_dunes(block: Block) -> Bool {
   block.motions() == [:slide] and box_of(block.shapes(0)).high.y > 100
 }
 
+fn is_outlines(block: Block) -> Bool {
+  is_on_the_dunes(block)
+    and block.shapes(0)
+      .all(shape => shape.ink.width is not none and shape.points.first() == shape.points.last())
+}
+
+// How far the sand at this height moves in a day. The great dunes cross the whole cloth, and below
+// them come the road and two more rows.
+fn days_travel(top: F64) -> Int {
+  if top < 750 { 1800 } else if 930 < top < 1030 { 1200 } else { 600 }
+}
+
 test "the dunes and all their outlines rest for most of each hour, and then step on" (seed: u64) {
   set_time_limit(120s)
   sand = Print(seed).blocks.filter(block => is_on_the_dunes(block) and not is_dyed(block))
@@ -255,11 +267,12 @@ test "the dunes and all their outlines rest for most of each hour, and then step
     })
 
     expect steps.all(step => step >= 10)
+    expect steps.sum() == days_travel(box_of(block.shapes(0)).low.y)
     ways.push_unique(steps)
   }
 
-  // Each layer keeps to one of the three rows or to the road. The great dunes cross the cloth once.
-  expect ways.map(steps => steps.sum()) == [1800, 600, 1200, 600]
+  // Each layer keeps to one of the three rows or to the road.
+  expect ways.size == 4
 }
 
 test "each wash is an hour behind its dune, and fits it only in the hour before dawn" (seed: u64) {
@@ -289,16 +302,29 @@ test "each wash is an hour behind its dune, and fits it only in the hour before 
   }
 }
 
+test "the washes, and the outlines that the patches have left, can be seen" (
+  seed: u64,
+  ms: BeforeDawn,
+) {
+  set_time_limit(120s)
+  print = Print(seed)
+  view = Scene(print, ms)
+  for i, block in print.blocks {
+    if not is_on_the_dunes(block) { continue }
+    shapes = block.shapes(ms)
+    if is_dyed(block) { expect shapes.all(shape => view.share_seen(i, shape) > 0.25) }
+    if is_outlines(block) {
+      corners = shapes.map(shape => shape.points[0])
+      expect 2 * corners.count(at => view.color(at) == shapes[0].ink.color) > corners.size
+    }
+  }
+}
+
 test "each patch has an outline of its own, and is an hour behind it" (seed: u64) {
   set_time_limit(120s)
   print = Print(seed)
   loose = print.blocks.filter(is_patch)
-  drawn = print.blocks.filter(block => {
-    is_on_the_dunes(block)
-      and block.shapes(0)
-        .all(shape => shape.points.first() == shape.points.last() and shape.ink.width is not none)
-  })
-
+  drawn = print.blocks.filter(is_outlines)
   for hour in 1..=24 {
     if not is_at_home(hour) { continue }
     var outlines = drawn.flat_map(block => block.shapes((hour - 1) * hour_ms))
@@ -352,6 +378,12 @@ fn veins(print: Print) -> List<Line> {
   last.shapes(0).map(shape => shape.points)
 }
 
+// Where the palms' trunks stand and lean. Even the very same oasis would have other heights on
+// another road, and other fronds from another carver's hand.
+fn trunks(print: Print) -> List<F64> {
+  pieces(print, 20_000).filter(piece => piece.cut == :cup).map(piece => piece.box.low.x).sorted()
+}
+
 type Bit = Int where 0 <= it < 64
 
 test "every bit of the seed changes all the veins, and the oasis's place" (seed: u64, bit: Bit) {
@@ -360,11 +392,7 @@ test "every bit of the seed changes all the veins, and the oasis's place" (seed:
   others = veins(other)
   expect veins(one).all(vein => not others.has(vein))
 
-  // Heights are left out, since another road would change those of the very same oasis.
-  [here, there] = [one, other].map(
-    print => pieces(print, 20_000).map(piece => piece.box.low.x).sorted()
-  ) else panic("there are two")
-  expect here != there
+  expect trunks(one) != trunks(other)
 }
 
 type Instant = Int where 0 <= it <= 60_000
