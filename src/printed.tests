@@ -8,6 +8,8 @@ import ./yardage { Repeats }
 
 const hour_ms = 2500
 
+type Instant = Int where 0 <= it <= 60_000
+
 fn is_patch(block: Block) -> Bool { block.motions() == [:slide, :turn] }
 
 // From eight in the morning, round the end of the loop, to three at night.
@@ -193,6 +195,16 @@ test "the calf soon walks clear of a frond that hangs over its muzzle" {
   for (ms, share) in [(20_600, 0.5), (21_500, 0.9)] {
     calf = camels(print, ms)[0]
     expect Scene(print, ms).share_seen(calf.block, calf.skull) > share
+  }
+}
+
+test "the road can be seen under every camel's feet" (seed: u64, ms: Instant) {
+  set_time_limit(120s)
+  print = Print(seed)
+  view = Scene(print, ms)
+  for beast in camels(print, ms) {
+    below = area(point(beast.box.low.x, beast.box.high.y + 5), beast.box.high + point(0, 15))
+    expect view.share_of(:blue, below) > 0.5
   }
 }
 
@@ -394,8 +406,6 @@ test "every bit of the seed changes all the veins, and the oasis's place" (seed:
 
   expect trunks(one) != trunks(other)
 }
-
-type Instant = Int where 0 <= it <= 60_000
 
 test "whatever reaches the piece from another repeat is printed on it" (
   seed: u64,
