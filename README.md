@@ -27,16 +27,35 @@ It exits with 2 for a wrong command line, and with 1 if it can't save.
 
 ## What's proved
 
-These are proved of the whole-number arithmetic that places things. Drawing from those numbers is only tested.
+The proofs are about the numbers and keyframes that place things, for any seed on which the program doesn't panic. They stop there. The shapes, the dyes, the order of printing, the motion between keyframes and the SVG itself are only tested.
 
-- A foot that's down doesn't slide along the sand, and every camel always has a fore foot and a hind foot down.
+- A foot that's down doesn't slide along the sand, and every camel always has a fore foot and a hind foot down. The camels are given the very track that shifts the road.
 - After a day, every foot is exactly one repeat further on, in the same part of its step.
-- Every row of dunes is further along at each hour, and after a day it has moved by a whole number of its own patterns.
-- Given a figure's bounds, the impressions that are counted across or down are exactly those that touch the picture.
+- Every row of dunes rests for the first 1.5 seconds of each hour, and is further along at the next. After a day it has moved by a whole number of its own patterns.
+- On each hour, a row's washes are where its sand was an hour before, but for one fixed offset. The exception is from five until six, when they stand where the sand is at five. That the offset is small is only tested.
+- The patches lag in the same way from eight in the morning until three at night, and their outlines are given the sand's track. Of a row's four layers, just the second is given the washes' track. What's drawn on each layer is only tested.
+- There are as many patches as the oasis has pieces. Each is one swatch that only slides and turns, and it stands still at its given place from five until six. That those places and angles make up the oasis is only tested.
+- There are five camels, and only the last in line is a calf. A glance starts no earlier than five, is complete from 0.6 seconds later until six, and is over by seven. That it turns the calf's head, and no other, is only tested.
+- The band's spot rests on the present hour's seat for the first 1.9 seconds of each hour. That the hour's star or sun is at that seat is only tested.
+- Given a figure's bounds, every impression that touches the piece is listed for printing. Finding the bounds is only tested.
 
 ## What's only tested
 
-- On generated seeds: the day ends on the picture that it began with, and colors are an hour behind their outlines, except around the oasis's hour. For the whole hour before dawn, the ornament's patches are exactly the oasis. As that hour begins the caravan has just passed it, and only the calf looks back.
+The tests have a viewer of their own, which reads the SVG back, plays it to any moment and finds what's on top. On generated seeds and moments, it shows that:
+
+- The SVG has the shapes, inks and places that were designed.
+- The day ends looking as it began, and whatever reaches the piece from another repeat is printed on it.
+- The dunes and all their outlines step every hour. Each wash and each patch is an hour behind an outline of its own, except around the oasis's hour.
+- At least a quarter of every patch can be seen from eight in the morning until three at night. The road shows under the camels.
+- Before dawn the patches stand still, and palms, a well and a lit doorway can be seen, as can the washes and the empty outlines. The caravan has just passed, and only the smallest camel is seen to look back.
+- The band has stars by night and suns by day, and the spot is on the present hour.
+- Changing any one bit of a seed changes every vein, and moves the palms.
+
+The other tests show these:
+
+- The first hundred seeds, the largest one and every number of repeats still print what they did, by checksum.
+- In every colorway, each dye looks like its name.
+- On generated seeds, before the SVG is written: every shape ends the day where one began it, and for the whole hour before dawn the patches are exactly the oasis's pieces.
 - On the SVG of 21 seeds: planted feet are on the road's crest and shift with it, nothing fades or changes color, and the cloths all differ.
 - In Chromium's pixels, for two seeds: one repeat matches each quarter of a larger piece, and the last frame matches the first.
 - On the SVG of every number of repeats: all the paint is under one still cut at the piece's edges, and different cloths share no ids.
@@ -44,4 +63,6 @@ These are proved of the whole-number arithmetic that places things. Drawing from
 
 No other browser has been tried.
 
-Each run also checks that every animation's keyframes are in order and fill the day, and that the oasis's pieces can be shared evenly among the dunes.
+## What's checked on each run
+
+Each run checks that every animation's keyframes are in order and fill the day, and that the oasis's pieces can be shared evenly among the dunes.
