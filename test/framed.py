@@ -74,6 +74,14 @@ def check_neighbors(texts):
         assert unlike == 0, f"cloth {i + 1} of a page differs from itself in {unlike} channels"
 
 
+def check_twin(name, text, hiding):
+    """A cloth has to look as it does alone, after a copy of itself that's put in `hiding`."""
+    alone = pasted(text, placed(BORDER, BORDER, 480, 120))
+    page = (480 + 2 * BORDER, 120 + 2 * BORDER)
+    unlike = differences(screenshot(hiding.format(text) + alone, *page), screenshot(alone, *page))
+    assert unlike == 0, f"{name} after a copy in {hiding} differs from itself in {unlike} channels"
+
+
 def ticket_checks():
     for name, arguments, frame, cloth in [
         ("wide.svg", "--seed 1", (1920, 1080), (1620, 1080)),
@@ -104,10 +112,17 @@ def drawn_checks(rng):
                 yield check_tiles, f"{arguments}, {width} wide at zoom {zoom}", text, width, zoom
 
 
+def twin_checks():
+    text = held_at(saved("twin.svg", "--seed 1"), 21)
+    for style in ["display: none", "visibility: hidden"]:
+        yield check_twin, "--seed 1", text, f"<div style='{style}'>{{}}</div>"
+
+
 if __name__ == "__main__":
     skip_without_chromium()
     neighbors = [held_at(saved("pasted.svg", each), 21) for each in ["-s 1", "-s 7", "-s 1 -r 2"]]
     checks = [*ticket_checks(), *drawn_checks(random.Random(1)), (check_neighbors, neighbors)]
+    checks += twin_checks()
     with ProcessPoolExecutor(4) as pool:
         runs = [pool.submit(*check) for check in checks]
 
