@@ -112,17 +112,29 @@ def drawn_checks(rng):
                 yield check_tiles, f"{arguments}, {width} wide at zoom {zoom}", text, width, zoom
 
 
-def twin_checks():
-    text = held_at(saved("twin.svg", "--seed 1"), 21)
-    for style in ["display: none", "visibility: hidden"]:
-        yield check_twin, "--seed 1", text, f"<div style='{style}'>{{}}</div>"
+def twin_checks(rng):
+    """Tries each way that a page can hide a copy, on a drawn cloth at a drawn moment."""
+    styles = [
+        "display: none", "visibility: hidden", "visibility: collapse", "content-visibility: hidden",
+        "opacity: 0", "transform: scale(0)",
+    ]
+    hidings = [f"<div style='{style}'>{{}}</div>" for style in styles]
+    hidings += ["<dialog>{}</dialog>", "<details><summary style='display: block'></summary>{}</details>"]
+    first = held_at(saved("twin.svg", "--seed 1"), 21)
+    for hiding in hidings[:2]:
+        yield check_twin, "--seed 1", first, hiding
+
+    for hiding in hidings:
+        arguments = f"--seed {rng.getrandbits(64)} --repeats {rng.randint(1, 3)}"
+        text = held_at(saved("twin.svg", arguments), rng.uniform(0, 60))
+        yield check_twin, arguments, text, hiding
 
 
 if __name__ == "__main__":
     skip_without_chromium()
     neighbors = [held_at(saved("pasted.svg", each), 21) for each in ["-s 1", "-s 7", "-s 1 -r 2"]]
     checks = [*ticket_checks(), *drawn_checks(random.Random(1)), (check_neighbors, neighbors)]
-    checks += twin_checks()
+    checks += twin_checks(random.Random(2))
     with ProcessPoolExecutor(4) as pool:
         runs = [pool.submit(*check) for check in checks]
 
