@@ -45,10 +45,10 @@ test "the seed is 1 unless another is given" with scenarios {
 test "a command prints what it always has" with scenarios {
   with_tool(() => {
     for (arguments, sum) in [
-      ("", 0x2ef7c3fa),
-      ("--seed 7", 0x0682726e),
-      ("--seed 8 --repeats 2", 0xdda584bf),
-      ("--seed 18446744073709551615 --repeats 16", 0xbc870c8d),
+      ("", 0x2dfc4358),
+      ("--seed 7", 0x0246f242),
+      ("--seed 8 --repeats 2", 0x5adb4bb4),
+      ("--seed 18446744073709551615 --repeats 16", 0xd69bc991),
     ] {
       expect crc.crc32(0, run_command(arguments).stdout) == sum
     }
@@ -59,5 +59,5 @@ test "the first hundred seeds give the cloths that they always have" {
   set_time_limit(120s)
   var sum: u32 = 0
   for seed in 0..100 { sum = crc.crc32(sum, svg.document(Cloth(u64(seed)), 1)) }
-  expect sum == 0x8f7a1774
+  expect sum == 0x0b09e5e7
 }

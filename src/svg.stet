@@ -23,11 +23,16 @@ pub fn document(cloth: Cloth, repeats: Repeats) -> Text {
   // Stamps run past the edges, where a frame of another shape would show them, so the piece is
   // clipped. The cotton runs past too, or its own soft edge would leave a hairline between tiles.
   ground = "x='{-width}' y='{-height}' width='{3 * width}' height='{3 * height}'"
+
+  // Two copies on a page both get the first one's clipPath, which stops working if that copy is
+  // hidden. So a style makes the same cut with no id, and the clipPath is for viewers that ignore
+  // it.
+  trim = "clip-path='url(#{piece})' style='clip-path:inset(0) view-box'"
   var out = """
     <svg xmlns='http://www.w3.org/2000/svg' width='1200' height='800' viewBox='0 0 {width} {height}'>
     <title>An Hour Behind the Dunes, no. {cloth.seed}</title>
     <clipPath id='{piece}'><rect width='{width}' height='{height}'/></clipPath>
-    <g clip-path='url(#{piece})'>
+    <g {trim}>
     <rect {ground} fill='#{cloth.palette.color(:cotton)}'/>
     <g stroke-linecap='round' stroke-linejoin='round'{mirror}>
 

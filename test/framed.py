@@ -35,6 +35,12 @@ def pasted_with_overflow(text, style):
     return pasted(text, style + "; overflow: visible")
 
 
+def pasted_without_styles(text, style):
+    """The page forbids the cloth's own style, which leaves the trimming to its clipPath."""
+    policy = "<meta http-equiv='Content-Security-Policy' content=\"style-src-attr 'none'\">"
+    return f"<script>document.head.innerHTML = `{policy}`</script>" + pasted(text, style)
+
+
 def check_frame(name, text, show, frame, cloth):
     """The cloth has to be in the frame's middle, just as a frame of its own size would show it."""
     page = [side + 2 * BORDER for side in frame]
@@ -47,7 +53,7 @@ def check_frame(name, text, show, frame, cloth):
     holes = len(inside) - inside.count(255)
     assert holes == 0, f"{name}: the page shows through {holes} pixels of the cloth"
 
-    untrimmed = re.sub(" clip-path='[^']*'", "", text)
+    untrimmed = re.sub(" (clip-path|style)='[^']*'", "", text)
     fitted = screenshot(as_image(untrimmed, placed(left, top, *cloth)), *page, untrimmed)
     unlike = differences(rows, fitted)
     assert unlike == 0, f"{name}: {unlike} channels differ from a frame of three to two"
@@ -92,6 +98,7 @@ def ticket_checks():
         yield check_frame, name, held_at(saved(name, arguments), 0), as_image, frame, cloth
 
     tile = held_at(saved("tile.svg", ""), 0)
+    yield check_frame, "tile.svg without styles", tile, pasted_without_styles, (480, 120), (180, 120)
     for zoom in [1, 1.1]:
         yield check_tiles, f"tile.svg at zoom {zoom}", tile, 690, zoom
 

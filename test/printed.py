@@ -25,7 +25,7 @@ def points(path):
 def check_nothing_fades(text):
     assert not re.search(rb"opacity|visibility|display|<set|<mask|<script|<style", text)
     # The only cut is the one at the edges, and check_trimmed says that it hides none of the piece.
-    assert text.count(b"<clipPath") == text.count(b"clip-path") == 1
+    assert text.count(b"<clipPath") == text.count(b"clip-path=") == text.count(b"style=") == 1
     animations = [e for e in ET.fromstring(text).iter() if "attributeName" in e.attrib]
     assert {e.get("attributeName") for e in animations} == {"transform", "d"}
     assert {(e.get("dur"), e.get("repeatCount")) for e in animations} == {("60s", "indefinite")}
@@ -45,7 +45,10 @@ def check_trimmed(text):
     assert svg.attrib == {"width": "1200", "height": "800", "viewBox": svg.get("viewBox")}
     assert (rectangle.tag, rectangle.attrib) == (f"{SVG}rect", {"width": width, "height": height})
     assert list(edges.attrib) == ["id"] and len(rectangle) == 0
-    assert painted.attrib == {"clip-path": f"url(#{edges.get('id')})"}
+    assert painted.attrib == {
+        "clip-path": f"url(#{edges.get('id')})",
+        "style": "clip-path:inset(0) view-box",
+    }
     assert not any("attributeName" in e.attrib for e in painted)
 
 
@@ -90,7 +93,7 @@ for text in yardage:
 check_ids(cloths + yardage)
 
 # The optimized program has to keep its cloths too. src/main.tests says when a sum may change.
-assert zlib.crc32(b"".join(cloths + yardage)) == 0x2514f07c, "a seed's cloth has changed"
+assert zlib.crc32(b"".join(cloths + yardage)) == 0x2adf4784, "a seed's cloth has changed"
 
 assert len({text.split(b"</title>")[1] for text in cloths}) == len(cloths)
 assert cloth("--seed", "3", "--out", "saved.svg") == b""

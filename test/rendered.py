@@ -29,7 +29,8 @@ async function draw(text, seconds, repeats) {
 
   // A shape that an edge cuts is antialiased differently, so lift the trim and leave a margin.
   // framed.py checks that the trim changes nothing inside the edges.
-  svg.querySelector("[clip-path]").removeAttribute("clip-path");
+  const trimmed = svg.querySelector("[clip-path]");
+  for (const name of ["clip-path", "style"]) trimmed.removeAttribute(name);
   const width = 900 * repeats + 200, height = 600 * repeats + 200;
   svg.setAttribute("viewBox", `-2000 -2000 ${20 * width} ${20 * height}`);
   svg.setAttribute("width", width);
