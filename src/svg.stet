@@ -25,8 +25,7 @@ pub fn document(cloth: Cloth, repeats: Repeats) -> Text {
   ground = "x='{-width}' y='{-height}' width='{3 * width}' height='{3 * height}'"
 
   // Two copies on a page both get the first one's clipPath, which stops working if that copy is
-  // hidden. So a style makes the same cut with no id, and the clipPath is for viewers that ignore
-  // it.
+  // hidden. So a style makes the same cut with no id. The clipPath is for viewers that ignore it.
   trim = "clip-path='url(#{piece})' style='clip-path:inset(0) view-box'"
   var out = """
     <svg xmlns='http://www.w3.org/2000/svg' width='1200' height='800' viewBox='0 0 {width} {height}'>

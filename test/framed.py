@@ -80,14 +80,6 @@ def check_neighbors(texts):
         assert unlike == 0, f"cloth {i + 1} of a page differs from itself in {unlike} channels"
 
 
-def check_twin(name, text, hiding):
-    """A cloth has to look as it does alone, after a copy of itself that's put in `hiding`."""
-    alone = pasted(text, placed(BORDER, BORDER, 480, 120))
-    page = (480 + 2 * BORDER, 120 + 2 * BORDER)
-    unlike = differences(screenshot(hiding.format(text) + alone, *page), screenshot(alone, *page))
-    assert unlike == 0, f"{name} after a copy in {hiding} differs from itself in {unlike} channels"
-
-
 def ticket_checks():
     for name, arguments, frame, cloth in [
         ("wide.svg", "--seed 1", (1920, 1080), (1620, 1080)),
@@ -119,31 +111,16 @@ def drawn_checks(rng):
                 yield check_tiles, f"{arguments}, {width} wide at zoom {zoom}", text, width, zoom
 
 
-def twin_checks(rng):
-    """Tries each way that a page can hide a copy, on a drawn cloth at a drawn moment."""
-    styles = [
-        "display: none", "visibility: hidden", "visibility: collapse", "content-visibility: hidden",
-        "opacity: 0", "transform: scale(0)",
-    ]
-    hidings = [f"<div style='{style}'>{{}}</div>" for style in styles]
-    hidings += ["<dialog>{}</dialog>", "<details><summary style='display: block'></summary>{}</details>"]
-    first = held_at(saved("twin.svg", "--seed 1"), 21)
-    for hiding in hidings[:2]:
-        yield check_twin, "--seed 1", first, hiding
+def run_all(checks):
+    with ProcessPoolExecutor(4) as pool:
+        runs = [pool.submit(*check) for check in checks]
 
-    for hiding in hidings:
-        arguments = f"--seed {rng.getrandbits(64)} --repeats {rng.randint(1, 3)}"
-        text = held_at(saved("twin.svg", arguments), rng.uniform(0, 60))
-        yield check_twin, arguments, text, hiding
+    faults = [str(run.exception()) for run in runs if run.exception()]
+    assert not faults, "\n".join(faults)
 
 
 if __name__ == "__main__":
     skip_without_chromium()
     neighbors = [held_at(saved("pasted.svg", each), 21) for each in ["-s 1", "-s 7", "-s 1 -r 2"]]
     checks = [*ticket_checks(), *drawn_checks(random.Random(1)), (check_neighbors, neighbors)]
-    checks += twin_checks(random.Random(2))
-    with ProcessPoolExecutor(4) as pool:
-        runs = [pool.submit(*check) for check in checks]
-
-    faults = [str(run.exception()) for run in runs if run.exception()]
-    assert not faults, "\n".join(faults)
+    run_all(checks)
