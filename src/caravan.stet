@@ -51,6 +51,11 @@ fn rope(led: Camel, leader: Camel, road: Road) -> Figure {
 
 // Everything here rides on the road's own track, which is what keeps the feet on the sand.
 pub fn stamps(camels: [Camel], road: Road) -> List<Stamp> {
+  require camels.size >= 2
+
+  // There's a stamp for each camel, and for each rope between two bearers.
+  claim result.size == camels.size + (camels.size - 2)
+  claim every stamp in result { stamp.pitch == :each_repeat }
   claim every stamp in result {
     stamp.figure is :sliding(track, _) and identical(track, road.drift.sand())
   }

@@ -48,6 +48,11 @@ pub proof fn a_day_moves_dunes_by_whole_spans(drift: Drift, hour: Hour) {
   require hour <= day.hours
   claim drift.station(hour + day.hours).x == drift.station(hour).x + drift.laps * yardage.span
   claim drift.station(hour + day.hours).y == drift.station(hour).y
+
+  // These are the points that go into the keyframes.
+  claim drift.sand_at(hour).x == F64(drift.station(hour).x)
+    and drift.sand_at(hour + day.hours).x == F64(drift.station(hour).x + drift.laps * yardage.span)
+  claim drift.sand_at(hour + day.hours).y == drift.sand_at(hour).y
 }
 
 pub fn Drift.sand_at(self, hour: Hour) -> Point {

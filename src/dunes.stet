@@ -97,8 +97,9 @@ fn Dune.contour(self, depth: F64) -> Line {
 
 // Each layer is a stamp of its own, or one span's bodies would cover the ink of the span before.
 pub fn Row.stamps(self) -> List<Stamp> {
+  claim result.size == 4 and every stamp in result { stamp.pitch == :each_span }
+
   // The second layer is the washes, and only they lag.
-  claim result.size == 4
   claim every i, stamp in result {
     stamp.figure is :sliding(track, _)
       and identical(track, if i == 1 { @drift.wash() } else { @drift.sand() })

@@ -63,6 +63,13 @@ pub proof fn a_planted_foot_never_slides(walker: Walker, leg: Leg, tick: Tick) {
   claim walker.foot(leg, tick).spot == walker.foot(leg, tick + 1).spot
 }
 
+// Camel.leg swings a foot forward by one stride, so that's where it has to come down.
+pub proof fn a_foot_lands_one_stride_on(walker: Walker, leg: Leg, tick: Tick) {
+  require tick < ticks
+  require walker.foot(leg, tick).aloft > 0 and walker.foot(leg, tick + 1).aloft == 0
+  claim walker.foot(leg, tick + 1).spot == walker.foot(leg, tick).spot + walker.stride()
+}
+
 pub proof fn a_fore_foot_and_a_hind_foot_are_always_down(walker: Walker, tick: Tick) {
   claim walker.foot(:near_fore, tick).aloft == 0 or walker.foot(:far_fore, tick).aloft == 0
   claim walker.foot(:near_hind, tick).aloft == 0 or walker.foot(:far_hind, tick).aloft == 0

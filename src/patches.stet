@@ -124,6 +124,10 @@ fn Patch.bearing(self) -> Track<F64> {
 }
 
 fn swatch(kind: Kind, hand: Hand) -> Figure {
+  // Nothing moves within it.
+  claim result is :mark(_, _)
+    or (result is :group(parts) and every part in parts { part is :mark(_, _) })
+
   color = Figure.mark([hand.outline(kind.cut)], :fill(kind.dye))
   engraving = hand.engraving(kind.cut)
   if engraving.is_empty() { color } else { :group([color, :mark(engraving, :stroke(:indigo, 2))]) }

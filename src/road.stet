@@ -43,6 +43,7 @@ fn Road.contour(self, depth: F64, end: Size = yardage.span) -> Line {
 }
 
 pub fn Road.stamps(self) -> List<Stamp> {
+  claim result.size == 2 and every stamp in result { stamp.pitch == :each_span }
   claim every stamp in result {
     stamp.figure is :sliding(track, _) and identical(track, @drift.sand())
   }
