@@ -24,3 +24,10 @@ test "a planted foot is drawn on the crest, and doesn't move" (
     }
   }
 }
+
+test "a foot never swings backward" (seed: u64, pace: Gait, start: u8, leg: Leg) {
+  var rng = random.new(seed)
+  sand = Road(edit rng)
+  beast = Camel { walker: Walker { gait: pace, start }, role: :calf }
+  expect List.filled_by(gait.ticks + 1, tick => beast.leg(sand, leg, tick)[0].x).is_sorted()
+}

@@ -2,7 +2,7 @@
 // moves, and times are written out, so that these tests don't follow a slip in the code.
 import ./cuts { Cut, Hand }
 import ./geometry { Bounds, Line, Point, point }
-import ./scene { Scene, box_of, points_in, spread_over }
+import ./scene { Scene, box_of, encloses, points_in, spread_over }
 import ./viewer { Block, Hue, Print, Shape }
 import ./yardage { Repeats }
 
@@ -148,6 +148,24 @@ test "the oasis has palms, each with a green crown and a trunk down to the road"
   }
 }
 
+// Until the road starts its next step.
+type RoadAtRest = Int where 20_000 <= it <= 21_500
+
+test "no corner of the house or the well hangs in the air" (seed: u64, ms: RoadAtRest) {
+  set_time_limit(120s)
+  print = Print(seed)
+  road = print.blocks.filter(is_on_the_dunes)
+      .map(block => copy block.shapes(ms)[0])
+      .first_where(shape => 750 < box_of([shape]).low.y < 930)
+    else panic("there's no road")
+  oasis = pieces(print, ms)
+  for cut in [Cut.brick, Cut.stone] {
+    wall = box_around(oasis.filter(piece => piece.cut == cut))
+    expect area(point(wall.low.x, wall.high.y), wall.high)
+      .all(at => [-600.0, 0.0, 600.0].any(x => encloses(road.points, at + point(x, 0))))
+  }
+}
+
 // A camel at one moment. It faces the way that its mouth lies from its eye.
 data Beast { box: Bounds, skull: Shape, faces_back: Bool, block: Size }
 
@@ -285,6 +303,16 @@ test "the dunes and all their outlines rest for most of each hour, and then step
 
   // Each layer keeps to one of the three rows or to the road.
   expect ways.size == 4
+}
+
+test "no bare cotton opens between the rows as they shift" (seed: u64, ms: Instant) {
+  set_time_limit(120s)
+  view = Scene(Print(seed), ms)
+
+  // This runs from below the sky, over the bottom edge, and through the band of hours.
+  for x in 0..1800 by 70 {
+    for y in 450..1235 by 2 { expect not view.is_bare(point(F64(x), F64(y))) }
+  }
 }
 
 test "each wash is an hour behind its dune, and fits it only in the hour before dawn" (seed: u64) {

@@ -71,7 +71,7 @@ fn dots(points: Line, pitch: F64) -> Line {
 }
 
 // SVG fills the points that an outline winds around.
-fn encloses(outline: Line, at: Point) -> Bool {
+pub fn encloses(outline: Line, at: Point) -> Bool {
   var winding = 0, from = outline[outline.size - 1]
   for to in outline {
     if (from.y <= at.y) != (to.y <= at.y) {
@@ -112,6 +112,9 @@ fn Scene.top(self, anywhere: Point, below: Int = Int.max_value()) -> (Color, Siz
 }
 
 pub fn Scene.color(self, at: Point) -> Color { @top(at).0 }
+
+// Whether nothing at all is printed at a point.
+pub fn Scene.is_bare(self, at: Point) -> Bool { @top(at).1 is none }
 
 // Returns the `i`th point of a sequence that fills a box evenly, however early it's cut off.
 fn scattered(box: Bounds, i: Int) -> Point {
