@@ -207,10 +207,12 @@ test "the caravan has just passed the printed oasis, and the smallest camel is s
   expect 0 < arriving[0].box.low.x - standing.high.x < 200 and arriving[4].box.high.x < 1800
 }
 
-// Of the first 3,000 seeds, this one hides the most of the calf's head.
+// These seeds hide the most of the calf's head, of the first 3,000 and of the first million. About
+// six seeds in a million would fail the test above, in its first instant. NOTES.md asks about them.
 test "the calf soon walks clear of a frond that hangs over its muzzle" {
-  print = Print(2885)
-  for (ms, share) in [(20_600, 0.5), (21_500, 0.9)] {
+  (seed, at_first) = each((2885, 0.5), (150_280, 0.45))
+  print = Print(u64(seed))
+  for (ms, share) in [(20_600, at_first), (20_800, 0.5), (21_500, 0.9)] {
     calf = camels(print, ms)[0]
     expect Scene(print, ms).share_seen(calf.block, calf.skull) > share
   }
