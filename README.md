@@ -10,12 +10,12 @@ A day lasts a minute. Every hour the indigo dunes step on, and their colors slid
     tmp/main --seed 7 --out cloth.svg
     tmp/main --seed 7 --repeats 2 > yardage.svg
 
-Open the file in a browser. It's about 1 MB and has no script. A viewer that doesn't animate shows the evening's pattern.
+Open the file in a browser. It has no script, and is about 1 MB, or up to 7 MB at 16 repeats. A viewer that doesn't animate shows the evening's pattern.
 
 It can also go on a web page, as an image, as a tiled background or pasted in. In a frame of any shape the whole piece is centered, as large as fits, and the page shows around it. Two things can spoil pasted cloths in Chromium, and images have neither:
 
-- If the very same file is pasted twice and the first copy has `display: none`, the second isn't trimmed at its edges.
-- Pasted pieces that are laid edge to edge can show a hairline, unless each is three to two in whole pixels.
+- On a page whose security policy forbids inline styles, hiding the first of two copies of the very same file leaves the second untrimmed or blank.
+- Pasted pieces that are laid edge to edge can show a hairline, unless each is three to two in whole pixels of the screen, which zooming changes.
 
 | Option | Meaning |
 |-|-|
@@ -29,12 +29,12 @@ It exits with 2 for a wrong command line, and with 1 if it can't save.
 
 The proofs are about the numbers and keyframes that place things, for any seed on which the program doesn't panic. They stop there. The shapes, the dyes, the order of printing, the motion between keyframes and the SVG itself are only tested.
 
-- A foot that's down doesn't slide along the sand, and every camel always has a fore foot and a hind foot down. The camels are given the very track that shifts the road.
+- A foot that's down doesn't slide along the sand, one that lifts lands a stride further on, and every camel always has a fore foot and a hind foot down. The caravan has as many figures as camels and ropes, and each is given the very track that shifts the road.
 - After a day, every foot is exactly one repeat further on, in the same part of its step.
-- Every row of dunes rests for the first 1.5 seconds of each hour, and is further along at the next. After a day it has moved by a whole number of its own patterns.
+- Every row of dunes rests for the first 1.5 seconds of each hour, and is further along at the next. After a day it has moved by a whole number of its own patterns, and each of its layers repeats at that pattern's width.
 - On each hour, a row's washes are where its sand was an hour before, but for one fixed offset. The exception is from five until six, when they stand where the sand is at five. That the offset is small is only tested.
 - The patches lag in the same way from eight in the morning until three at night, and their outlines are given the sand's track. Of a row's four layers, just the second is given the washes' track. What's drawn on each layer is only tested.
-- There are as many patches as the oasis has pieces. Each is one swatch that only slides and turns, and it stands still at its given place from five until six. That those places and angles make up the oasis is only tested.
+- There are as many patches as the oasis has pieces. Each is one rigid swatch that only slides and turns, and it stands still at its given place from five until six. That those places and angles make up the oasis is only tested.
 - There are five camels, and only the last in line is a calf. A glance starts no earlier than five, is complete from 0.6 seconds later until six, and is over by seven. That it turns the calf's head, and no other, is only tested.
 - The band's spot rests on the present hour's seat for the first 1.9 seconds of each hour. That the hour's star or sun is at that seat is only tested.
 - Given a figure's bounds, every impression that touches the piece is listed for printing. Finding the bounds is only tested.
@@ -45,9 +45,9 @@ The tests have a viewer of their own, which reads the SVG back, plays it to any 
 
 - The SVG has the shapes, inks and places that were designed.
 - The day ends looking as it began, and whatever reaches the piece from another repeat is printed on it.
-- The dunes and all their outlines step every hour. Each wash and each patch is an hour behind an outline of its own, except around the oasis's hour.
+- The dunes and all their outlines step every hour, and no bare cotton opens between the rows. Each wash and each patch is an hour behind an outline of its own, except around the oasis's hour.
 - At least a quarter of every patch can be seen from eight in the morning until three at night. The road shows under the camels.
-- Before dawn the patches stand still, and palms, a well and a lit doorway can be seen, as can the washes and the empty outlines. The caravan has just passed, and only the smallest camel is seen to look back.
+- Before dawn the patches stand still, and palms, a well and a lit doorway can be seen, as can the washes and the empty outlines. The house and the well stand on the road until it steps. The caravan has just passed, and only the smallest camel is seen to look back, though a frond may hide part of its head.
 - The band has stars by night and suns by day, and the spot is on the present hour.
 - Changing any one bit of a seed changes every vein, and moves the palms.
 
@@ -55,11 +55,11 @@ The other tests show these:
 
 - The first hundred seeds, the largest one and every number of repeats still print what they did, by checksum.
 - In every colorway, each dye looks like its name.
-- On generated seeds, before the SVG is written: every shape ends the day where one began it, and for the whole hour before dawn the patches are exactly the oasis's pieces.
+- On generated seeds, before the SVG is written: every shape ends the day where one began it, no foot swings backward, and for the whole hour before dawn the patches are exactly the oasis's pieces.
 - On the SVG of 21 seeds: planted feet are on the road's crest and shift with it, nothing fades or changes color, and the cloths all differ.
 - In Chromium's pixels, for two seeds: one repeat matches each quarter of a larger piece, and the last frame matches the first.
 - On the SVG of every number of repeats: all the paint is under one still cut at the piece's edges, and different cloths share no ids.
-- In Chromium's screenshots of ten wide and tall frames, with the cloth as an image or pasted in: the whole piece shows as it does at three to two, and nothing is painted outside it. The page doesn't show between background tiles, even when it's zoomed, and three cloths on one page each look as they do alone.
+- In Chromium's screenshots of eleven wide and tall frames, with the cloth as an image or pasted in: the whole piece shows as it does at three to two, and nothing is painted outside it. The page doesn't show between background tiles, even when it's zoomed, and three cloths on one page each look as they do alone. So does a cloth that follows a copy of itself, hidden in any of eight ways.
 
 No other browser has been tried.
 
