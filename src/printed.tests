@@ -208,7 +208,7 @@ test "the caravan has just passed the printed oasis, and the smallest camel is s
 }
 
 // These seeds hide the most of the calf's head, of the first 3,000 and of the first million. About
-// six seeds in a million would fail the test above, in its first instant. NOTES.md asks about them.
+// six seeds in a million would fail the test above, in its first instant. The owner allows that.
 test "the calf soon walks clear of a frond that hangs over its muzzle" {
   (seed, at_first) = each((2885, 0.5), (150_280, 0.45))
   print = Print(u64(seed))
@@ -240,6 +240,30 @@ test "the camels walk on all day, and face ahead but for that one look" (seed: u
     }
 
     before = line
+  }
+}
+
+// A rope's end is drawn over by the camel that it's tied to.
+test "a rope runs from each bearer's muzzle to the rump of the next" (seed: u64, ms: Instant) {
+  set_time_limit(120s)
+  print = Print(seed)
+  (view, line) = (Scene(print, ms), camels(print, ms))
+  ropes = print.blocks
+    .filter(block => block.motions() == [:slide, :bend])
+    .map(block => copy block.shapes(ms)[0])
+    .sorted_by(rope => rope.points[0].x)
+  expect ropes.size == 3
+  for i, rope in ropes {
+    (led, leader) = (line[i + 1], line[i + 2])
+    (halter, crupper) = (rope.points[0], rope.points[rope.points.size - 1])
+    expect encloses(led.skull.points, halter) and halter.x > middle(led.skull).x
+    expect print.blocks[leader.block].shapes(ms).any(part => encloses(part.points, crupper))
+    expect crupper.x < leader.box.low.x + 40
+
+    // A patch may cross it on the way to the oasis, or back.
+    if ms <= 15_000 or ms >= 27_500 {
+      expect view.share_of(:ochre, rope.points[1..rope.points.size - 1]) > 0
+    }
   }
 }
 
@@ -383,6 +407,41 @@ test "each patch has an outline of its own, and is an hour behind it" (seed: u64
 fn middle(shape: Shape) -> Point {
   box = box_of([shape])
   (box.low + box.high) / 2
+}
+
+// The patches are away at this hour, so the medallions are in plain view.
+test "each ring of outlines is printed on a medallion" (seed: u64, ms: BeforeDawn) {
+  set_time_limit(120s)
+  print = Print(seed)
+  view = Scene(print, ms)
+
+  // A medallion is a fill that's as wide as it's high, and nearly half a dune across.
+  var medallions = List<Shape>()
+  for i, block in print.blocks {
+    if not is_on_the_dunes(block) { continue }
+    for shape in block.shapes(ms) {
+      size = box_of([shape]).high - box_of([shape]).low
+      if shape.ink.width is none and 220 < size.x < 300 and (size.x - size.y).abs() < 12 {
+        expect shape.ink.color.hue() is :night | :blue and view.share_seen(i, shape) > 0.25
+        expect block.offsets.has(block.offsets[0] + point(600, 0))
+        medallions.push(shape)
+      }
+    }
+  }
+
+  expect medallions.size == 3
+
+  // The chain runs along the road, and has no medallion.
+  rings = print.blocks.filter(is_outlines)
+    .map(block => block.shapes(ms).map(middle))
+    .filter(centers => centers[0].y < 750)
+  expect rings.size == 3
+  for centers in rings {
+    expect medallions.any(medallion => centers.all(at => {
+      spans = ((at.x - middle(medallion).x) / 600).round()
+      encloses(medallion.points, at - point(600 * spans, 0))
+    }))
+  }
 }
 
 // The spot moves on in the last 600 ms of an hour.
