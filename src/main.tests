@@ -1,5 +1,6 @@
 import crc
 import server/scenarios { CommandResult, read_file, run_command }
+import ./viewer { Print }
 
 fn with_tool(scene: fn()) { scenarios.run(main, autostart: false, scene) }
 
@@ -60,4 +61,24 @@ test "the first hundred seeds give the cloths that they always have" {
   var sum: u32 = 0
   for seed in 0..100 { sum = crc.crc32(sum, svg.document(Cloth(u64(seed)), 1)) }
   expect sum == 0x0b09e5e7
+}
+
+// This sum is of the picture and not the markup, so it outlasts a change in how the calf turns. It
+// takes each shape's points as a set, on either side of each turn and while the calf looks back.
+test "outside the calf's turns, every shape is where it always has been" {
+  set_time_limit(120s)
+  var sum: u32 = 0
+  for seed in [1, 7, 8] {
+    for block in Print(u64(seed)).blocks {
+      for ms in [0, 19_999, 20_625, 21_250, 23_375, 24_417, 44_375] {
+        for shape in block.shapes(ms) {
+          var points = shape.points.map(at => "{at.x.to_fixed(3)} {at.y.to_fixed(3)}").sorted()
+          points.dedup()
+          sum = crc.crc32(sum, "{shape.ink.color} {shape.ink.width else 0} {points}")
+        }
+      }
+    }
+  }
+
+  expect sum == 0x7dc56b11
 }
