@@ -2,7 +2,7 @@
 // measured from the point midway between its hips.
 import math { pi, tau }
 import ./day
-import ./figure { Figure }
+import ./figure { Figure, Paint }
 import ./gait { Leg, Tick, Walker }
 import ./geometry { Line, Point, Pose, circle, line, mix, point, rounded }
 import ./motion { Keyframe, Track }
@@ -132,23 +132,47 @@ const ear: List<(F64, F64)> = [(-7, -2), (-13, -15), (-11, -16), (1, -7)]
 // A calf's head is large for its body, which also makes its glance easier to see.
 fn Camel.head(self) -> Figure {
   size = if @role is :calf { 0.8 } else { 1.0 }
-  eye = Figure.mark([circle(point(7, -2) * size, 1.8)], :fill(:indigo))
-  mouth = Figure.mark([sized([(28, 3), (19, 2.5)], size)], :stroke(:indigo, 1))
-  var head = Figure.group([hide(skull, size), hide(ear, size), eye, mouth])
-  if @role is :calf {
-    head = :turning(glance(0, 32), :flipping(glance(1, -1), head))
+  parts: List<(Line, Paint)> = [
+    (rounded(sized(skull, size)), :fill(:cotton)),
+    (rounded(sized(ear, size)), :fill(:cotton)),
+    (circle(point(7, -2) * size, 1.8), :fill(:indigo)),
+    (sized([(28, 3), (19, 2.5)], size), :stroke(:indigo, 1)),  // the mouth
+  ]
+
+  head: Figure = if @role is :calf {
+    // The muzzle swings up and over, and the head rolls as it goes, to end the right way up.
+    rolling =
+      parts.map(((outline, paint)) => Figure.bending(glance(outline, rolled(outline)), paint))
+    :turning(glance(0.0, -148.0), :group(rolling))
+  } else {
+    :group(parts.map(((outline, paint)) => Figure.mark([outline], paint)))
   }
 
   var whole = Figure.group([hide(neck, @scale()), :placed(Pose { at: poll * @scale() }, head)])
-  if @role is :calf { whole = :turning(glance(0, -14), whole) }
+  if @role is :calf { whole = :turning(glance(0.0, -14.0), whole) }
 
   :placed(Pose { at: withers * @scale() }, whole)
 }
 
+// Mirrors an outline from top to bottom. If each point went to its own image, the shape would be
+// flat halfway there. So the image runs the other way, and begins where the points move least.
+fn rolled(outline: Line) -> Line {
+  // Rounding comes first, or the image could be printed a tenth off the true one.
+  image = outline.reversed().map(at => point(at.snapped().x, -at.snapped().y))
+  choices = List.filled_by(image.size, start => image[start..] + image[..start])
+  choices.min_by(choice => travel(outline, choice)) else panic("an outline has points")
+}
+
+fn travel(from: Line, to: Line) -> F64 {
+  var total = 0.0
+  for i, at in from { total += (to[i] - at).length() }
+  total
+}
+
 // The calf looks round as the oasis's hour strikes, and keeps looking while it comes apart.
-fn glance(ahead: F64, back: F64) -> Track<F64> {
-  claim result.holds(ahead, 0, 20_000) and result.holds(ahead, 25_000, 60_000)
-  claim result.holds(back, 20_600, 22_500)
+fn glance<T: Copy>(ahead: T, back: T) -> Track<T> {
+  claim result.holds(ahead, 0, 20_000) and result.holds(ahead, 24_416, 60_000)
+  claim result.holds(back, 20_600, 23_375)
 
   (whole, dawn) = (day.oasis_hour * day.hour_ms, day.dawn * day.hour_ms)
   moments = [

@@ -33,7 +33,6 @@ fn shapes(drawn: Figure, ms: Int) -> List<Shape> {
       angle = held(track, ms)
       moved(inner, ms, at => at.turned(angle))
     }
-    :flipping(track, inner) => moved(inner, ms, at => point(at.x * held(track, ms), at.y))
   }
 }
 
@@ -93,12 +92,13 @@ test "the SVG shows the cloth that was designed" (seed: u64) {
   }
 }
 
-fn flips(drawn: Figure) -> List<Track<F64>> {
+// Finds the turns that go past a right angle.
+fn about_turns(drawn: Figure) -> List<Track<F64>> {
   match drawn {
     :mark(_, _) | :bending(_, _) => []
-    :group(parts) => parts.flat_map(part => flips(part))
-    :placed(_, inner) | :sliding(_, inner) | :turning(_, inner) => flips(inner)
-    :flipping(track, _) => [track]
+    :group(parts) => parts.flat_map(part => about_turns(part))
+    :turning(track, _) if track.values().any(angle => angle.abs() > 90) => [track]
+    :placed(_, inner) | :sliding(_, inner) | :turning(_, inner) => about_turns(inner)
   }
 }
 
@@ -115,9 +115,9 @@ test "the caravan has just passed the oasis, and only the smallest camel looks b
   for i in 1..camels.size {
     expect boxes[0].low.x < boxes[i].low.x and boxes[i].high.x < 1800
     expect boxes[0].high.y - boxes[0].low.y < boxes[i].high.y - boxes[i].low.y
-    expect flips(camels[i]).is_empty()
+    expect about_turns(camels[i]).is_empty()
   }
 
-  [glance] = flips(camels[0]) else panic("the calf has one head")
-  expect [0, 19_999, 21_000, 22_500, 25_000].map(ms => held(glance, ms)) == [1, 1, -1, -1, 1]
+  [glance] = about_turns(camels[0]) else panic("the calf has one head")
+  expect [0, 19_999, 21_000, 22_500, 25_000].map(ms => held(glance, ms)) == [0, 0, -148, -148, 0]
 }

@@ -11,8 +11,7 @@ pub type Figure =
   | placed(Pose, Figure)
   | sliding(Track<Point>, Figure)
   | turning(Track<F64>, Figure)
-  | flipping(Track<F64>, Figure)  // It's as drawn at 1, and faces the other way at -1.
-  | bending(Track<Line>, Paint)   // Each keyframe has the same number of points.
+  | bending(Track<Line>, Paint)  // Each keyframe has the same number of points.
 
 // Returns a box that holds the figure all day long.
 pub fn Figure.bounds(self) -> Bounds {
@@ -26,7 +25,7 @@ pub fn Figure.bounds(self) -> Bounds {
       Bounds { low: still.low + path.low, high: still.high + path.high }
     }
     :bending(track, paint) => painted_bounds(track.values(), paint)
-    :turning(_, inner) | :flipping(_, inner) => {
+    :turning(_, inner) => {
       var reach = 0.0
       for corner in inner.bounds().corners() { reach = max(reach, corner.length()) }
       Bounds { low: point(-reach, -reach), high: point(reach, reach) }

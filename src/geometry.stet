@@ -15,6 +15,16 @@ pub fn Point.turned(self, angle: F64) -> Point {
   point(@x * cos - @y * sin, @x * sin + @y * cos)
 }
 
+// Coordinates are printed as whole tenths, which is short and lets relative steps add up exactly.
+pub const tenths = 10
+
+pub fn units(length: F64) -> Int {
+  (length * F64(tenths) + 0.5).floor().to_int() else panic("a coordinate is finite")
+}
+
+// Returns where the point is printed.
+pub fn Point.snapped(self) -> Point { point(F64(units(@x)), F64(units(@y))) / F64(tenths) }
+
 pub fn line(points: [(F64, F64)]) -> Line { points.map(((x, y)) => point(x, y)) }
 
 pub fn mix(from: Point, to: Point, share: F64) -> Point { from + (to - from) * share }

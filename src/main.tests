@@ -46,10 +46,10 @@ test "the seed is 1 unless another is given" with scenarios {
 test "a command prints what it always has" with scenarios {
   with_tool(() => {
     for (arguments, sum) in [
-      ("", 0x2dfc4358),
-      ("--seed 7", 0x0246f242),
-      ("--seed 8 --repeats 2", 0x5adb4bb4),
-      ("--seed 18446744073709551615 --repeats 16", 0xd69bc991),
+      ("", 0xd83cdf8d),
+      ("--seed 7", 0x9f167ef4),
+      ("--seed 8 --repeats 2", 0xd655db86),
+      ("--seed 18446744073709551615 --repeats 16", 0x0c4e69c6),
     ] {
       expect crc.crc32(0, run_command(arguments).stdout) == sum
     }
@@ -60,7 +60,7 @@ test "the first hundred seeds give the cloths that they always have" {
   set_time_limit(120s)
   var sum: u32 = 0
   for seed in 0..100 { sum = crc.crc32(sum, svg.document(Cloth(u64(seed)), 1)) }
-  expect sum == 0x0b09e5e7
+  expect sum == 0xb5c21976
 }
 
 // This sum is of the picture and not the markup, so it outlasts a change in how the calf turns. It

@@ -167,18 +167,18 @@ test "no corner of the house or the well hangs in the air" (seed: u64, ms: RoadA
 }
 
 // A camel at one moment. It faces the way that its mouth lies from its eye.
-data Beast { box: Bounds, skull: Shape, faces_back: Bool, block: Size }
+data Beast { box: Bounds, skull: Shape, eye: Shape, mouth: Shape, faces_back: Bool, block: Size }
 
 // Lists the camels from the last to the leader.
 fn camels(print: Print, ms: Int) -> List<Beast> {
   var found = List<Beast>()
   for i, block in print.blocks {
-    if block.motions().count(motion => motion == :bend) != 4 { continue }
+    if block.motions().first_items(5) != [:slide, :bend, :bend, :bend, :bend] { continue }
     shapes = block.shapes(ms)
     at = shapes.find_where(shape => shape.ink.color.hue() == :night) else panic("it has no eye")
     [skull, _ear, eye, mouth] = shapes[at - 2..at + 2] else panic("a head has four parts")
-    faces_back = mouth.points[0].x < eye.points[0].x
-    found.push(Beast { box: box_of(shapes), skull, faces_back, block: i })
+    faces_back = mouth.points[0].x < middle(eye).x
+    found.push(Beast { box: box_of(shapes), skull, eye, mouth, faces_back, block: i })
   }
 
   expect found.size == 5
@@ -215,6 +215,34 @@ test "the calf soon walks clear of a frond that hangs over its muzzle" {
   for (ms, share) in [(20_600, at_first), (20_800, 0.5), (21_500, 0.9)] {
     calf = camels(print, ms)[0]
     expect Scene(print, ms).share_seen(calf.block, calf.skull) > share
+  }
+}
+
+// The shoelace formula, in which the two loops of a twisted outline would cancel out.
+fn area_inside(outline: Line) -> F64 {
+  var twice = 0.0
+  for i, at in outline {
+    next = outline[(i + 1) % outline.size]
+    twice += at.x * next.y - next.x * at.y
+  }
+
+  twice / 2
+}
+
+test "the calf's head turns smoothly, and keeps its eye, its mouth and nearly all its area" {
+  set_time_limit(120s)
+  whole = Print(each(1, 7))
+  print = Print { ..whole, blocks: camels(whole, 0).map(beast => whole.blocks[beast.block]) }
+  usual = camels(print, 0)[0]
+  var before = camels(print, 19_900)[0]
+  for ms in 19_905..24_500 by 5 {
+    calf = camels(print, ms)[0]
+    expect 0.9 < area_inside(calf.skull.points) / area_inside(usual.skull.points) < 1.1
+    expect area_inside(calf.eye.points) / area_inside(usual.eye.points) > 0.9
+    expect calf.eye.points.all(at => encloses(calf.skull.points, at))
+    expect encloses(calf.skull.points, middle(calf.mouth))
+    expect every i, at in calf.skull.points { (at - before.skull.points[i]).length() < 2.5 }
+    before = calf
   }
 }
 

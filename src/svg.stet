@@ -4,13 +4,10 @@
 import ./cloth { Cloth }
 import ./day
 import ./figure { Figure, Paint }
-import ./geometry { Line, Point }
+import ./geometry { Line, Point, tenths, units }
 import ./motion { Track }
 import ./palette { Palette }
 import ./yardage { Repeats }
-
-// Coordinates are written as whole tenths, which is short and lets relative steps add up exactly.
-const tenths = 10
 
 pub fn document(cloth: Cloth, repeats: Repeats) -> Text {
   width = repeats * yardage.width * tenths
@@ -58,7 +55,6 @@ fn element(figure: Figure, palette: Palette) -> Text {
     }
     :sliding(track, inner) => moving("translate", track, element(inner, palette), pair)
     :turning(track, inner) => moving("rotate", track, element(inner, palette), decimal)
-    :flipping(track, inner) => moving("scale", track, element(inner, palette), x => "{x} 1")
     :bending(track, paint) => {
       shapes = track.values().map(path)
       animation = "<animate attributeName='d' {timing(track)} values='{shapes.join(";")}'/>"
@@ -119,7 +115,3 @@ fn path(points: Line) -> Text {
 fn pair(at: Point) -> Text { "{units(at.x)} {units(at.y)}" }
 
 fn decimal(number: F64) -> Text { number.to_fixed(1) }
-
-fn units(length: F64) -> Int {
-  (length * F64(tenths) + 0.5).floor().to_int() else panic("a coordinate is finite")
-}

@@ -146,13 +146,12 @@ fn read_ink(tag: Tag) -> Ink {
   Ink { color: Color(tag.text("stroke")[1..]), width: tag.length("stroke-width"), pitch }
 }
 
-type Transform = translate | rotate | scale
+type Transform = translate | rotate
 
 fn Transform.read(self, text: Str) -> Line {
   match (self, numbers(text)) {
     (:translate, [x, y]) => [point(x, y) / 10]
     (:rotate, [angle]) => [point(angle, 0)]
-    (:scale, [x, y]) => [point(x, y)]
     else => panic("can't {self} by {text}")
   }
 }
@@ -163,7 +162,6 @@ fn Transform.apply(self, amount: Point, edit points: Line) {
     at = match self {
       :translate => at + amount
       :rotate => point(at.x * cos - at.y * sin, at.x * sin + at.y * cos)
-      :scale => point(at.x * amount.x, at.y * amount.y)
     }
   }
 }
@@ -226,7 +224,7 @@ fn transformed(take shapes: List<Shape>, kind: Transform, amount: Point) -> List
   shapes
 }
 
-pub type Motion = slide | turn | flip | bend
+pub type Motion = slide | turn | bend
 
 fn Node.motions(self) -> List<Motion> {
   match self {
@@ -236,7 +234,6 @@ fn Node.motions(self) -> List<Motion> {
     :fixed(_, _, inner) => inner.motions()
     :moving(:translate, _, inner) => [Motion.slide] + inner.motions()
     :moving(:rotate, _, inner) => [Motion.turn] + inner.motions()
-    :moving(:scale, _, inner) => [Motion.flip] + inner.motions()
   }
 }
 

@@ -29,9 +29,9 @@ def check_nothing_fades(text):
     animations = [e for e in ET.fromstring(text).iter() if "attributeName" in e.attrib]
     assert {e.get("attributeName") for e in animations} == {"transform", "d"}
     assert {(e.get("dur"), e.get("repeatCount")) for e in animations} == {("60s", "indefinite")}
-    # Only the calf's head is scaled, and only twenty legs and three ropes change shape.
-    assert sum(e.get("type") == "scale" for e in animations) == 1
-    assert sum(e.get("attributeName") == "d" for e in animations) == 23
+    # Nothing is scaled. Only twenty legs, three ropes and four parts of the calf's head change shape.
+    assert sum(e.get("type") == "scale" for e in animations) == 0
+    assert sum(e.get("attributeName") == "d" for e in animations) == 27
 
 
 def check_trimmed(text):
@@ -60,7 +60,7 @@ def check_feet(text):
         # The road is the first thing printed that shifts exactly as the camel does.
         road = next(g for g in moving if g[0].attrib == camel[0].attrib)
         crest = {(x % SPAN, y) for x, y in points(road[1].get("d"))}
-        for leg in camel.iter(f"{SVG}animate"):
+        for leg in camel.findall(f"{SVG}path/{SVG}animate"):
             soles = [list(points(shape))[:2] for shape in leg.get("values").split(";")]
             down = [all((x % SPAN, y) in crest for x, y in sole) for sole in soles]
             assert 0.6 < sum(down) / len(down) < 0.8
@@ -93,7 +93,7 @@ for text in yardage:
 check_ids(cloths + yardage)
 
 # The optimized program has to keep its cloths too. src/main.tests says when a sum may change.
-assert zlib.crc32(b"".join(cloths + yardage)) == 0x2adf4784, "a seed's cloth has changed"
+assert zlib.crc32(b"".join(cloths + yardage)) == 0xd9cf66a8, "a seed's cloth has changed"
 
 assert len({text.split(b"</title>")[1] for text in cloths}) == len(cloths)
 assert cloth("--seed", "3", "--out", "saved.svg") == b""
