@@ -15,15 +15,22 @@ Open the file in a browser. It has no script, and is about 1 MB, or up to 7 MB a
 It can also go on a web page, as an image, as a tiled background or pasted in. In a frame of any shape the whole piece is centered, as large as fits, and the page shows around it. Two things can spoil pasted cloths in Chromium, and images have neither:
 
 - On a page whose security policy forbids inline styles, hiding the first of two copies of the very same file leaves the second untrimmed or blank.
-- Pasted pieces that are laid edge to edge can show a hairline, unless each is three to two in whole pixels of the screen, which zooming changes.
+- Pasted pieces that are laid edge to edge can show a hairline, unless each fills its frame exactly, in whole pixels of the screen, which zooming changes.
 
 | Option | Meaning |
 |-|-|
 | `-s`, `--seed N` | Which cloth to make, from 0 to 2^64 - 1. It's 1 unless given. It chooses the dyes, the wind, the dunes, the ornament, the veins and the oasis. |
-| `-r`, `--repeats N` | Show the pattern N times across and N times down, from 1 to 16. More than 2 or 3 plays slowly. |
+| `-r`, `--repeats N` | Show a block of N repeats across and N down, from 1 to 16. More than 2 or 3 plays slowly. |
+| `--size WxH` | Make the piece W by H pixels, or millimeters with `mm` after it. Each is a whole number from 1 to 20000. It's 1200x800 unless given. |
 | `-o`, `--out FILE` | Save to a file instead of printing. |
 
 It exits with 2 for a wrong command line, and with 1 if it can't save.
+
+### Sizes
+
+A repeat is three wide to two high. The block of repeats is centered in the piece, as large as fits, and the same cloth carries on around it to all four edges. So `--size 1920x1080` has one repeat of 1620 by 1080, and 150 pixels more on each side. A size that would be more than 16 repeats across or down is refused.
+
+A piece that's a whole number of repeats across joins itself side to side, and one that's a whole number down joins itself top to bottom. Other cuts don't, so choose whole numbers for a tiled background or a fabric's repeat.
 
 ## What's proved
 

@@ -79,7 +79,8 @@ test "the SVG shows the cloth that was designed" (seed: u64) {
   expect print.ground == Color(designed.palette.color(:cotton))
   expect print.is_mirrored == designed.is_mirrored and print.blocks.size == designed.stamps.size
   for i, stamp in designed.stamps {
-    expect print.blocks[i].offsets == stamp.offsets(1).map(((x, y)) => point(F64(x), F64(y)))
+    expect print.blocks[i].offsets
+      == stamp.offsets(viewer.cut_for(1).window()).map(((x, y)) => point(F64(x), F64(y)))
     for hour in [0, 1, 6, 8, 9, 11, 17, 24] {
       (meant, shown) = (shapes(stamp.figure, hour * 2500), print.blocks[i].shapes(hour * 2500))
       expect shown.map(shape => shape.ink)

@@ -1,23 +1,34 @@
 import cli
 import io
 import ./cloth { Cloth }
+import ./layout { Dimensions, Layout }
 import ./svg
 import ./yardage
 
 // Prints An Hour Behind the Dunes, a looping wax-print cloth, as an animated SVG.
 data Options {
-  seed: u64 = 1,                 // which cloth to make
-  repeats: yardage.Repeats = 1,  // show the pattern N times across and N times down
-  out: cli.File?,                // save to this file instead of printing
+  // which cloth to make
+  seed: u64 = 1,
+  // center a block of N by N repeats, as large as fits
+  repeats: yardage.Repeats = 1,
+  // W by H pixels, or millimeters as WxHmm: each 1 to 20000, and 16 repeats at most
+  size: Dimensions = layout.usual,
+  // save to this file instead of printing
+  out: cli.File?,
 }
 
 Options is cli.Cli {
-  seed as "-s --seed N", repeats as "-r --repeats N", out as "-o --out FILE"
+  seed as "-s --seed N", repeats as "-r --repeats N", size as "--size WxH", out as "-o --out FILE"
+}
+
+fn too_long() -> cli.Error {
+  cli.invalid("dunes", "--size would be more than 16 repeats across or down")
 }
 
 fn main() -> u8 {
   options = cli.read<Options>("dunes") catch e { return cli.report(e) }
-  picture = svg.document(Cloth(options.seed), options.repeats)
+  cut = Layout.of(options.size, options.repeats) else return cli.report(too_long())
+  picture = svg.document(Cloth(options.seed), cut)
   io.save_or_print(options.out?.path(), add => add(picture)) catch e {
     return io.report(1, "dunes: {e}")
   }

@@ -1,5 +1,6 @@
 import crc
-import server/scenarios { CommandResult, read_file, run_command }
+import server/scenarios { CommandResult, read_file, run_command, write_file }
+import ./geometry { point }
 import ./viewer { Print }
 
 fn with_tool(scene: fn()) { scenarios.run(main, autostart: false, scene) }
@@ -21,6 +22,50 @@ test "refuses a wrong command line" with scenarios {
       refused = run_command(arguments)
       expect refused.exit_code == 2 and refused.stdout == "" and refused.stderr != ""
     }
+  })
+}
+
+test "refuses a wrong value by its option's name, and touches no file" with scenarios {
+  with_tool(() => {
+    write_file("kept.svg", "as it was")
+    for (option, rest) in [
+      ("--size", "1080x1921 --repeats 6"),
+      ("--size", "1920x0"),
+      ("--size", "20001x20000"),
+      ("--size", "20000x1mm"),
+      ("--size", "1200x800px"),
+      ("--size", "-1200x800"),
+      ("--size", ""),
+    ] {
+      for out in ["", "--out kept.svg", "--out new.svg"] {
+        refused = run_command("{out} {option} {rest}")
+        expect refused.exit_code == 2 and refused.stdout == "" and refused.stderr.contains(option)
+      }
+    }
+
+    expect read_file("kept.svg") == "as it was" and read_file("new.svg") is none
+  })
+}
+
+fn saved(arguments: Str) -> Text {
+  expect run_command("{arguments} --out piece.svg") == CommandResult {}
+  read_file("piece.svg") else panic("nothing was saved")
+}
+
+// Checks the piece's size, its repeat's width and the cloth beside and above its block.
+fn confirm_cut(text: Str, size: (Int, Int), unit: Str, repeat: F64, margin: (F64, F64)) {
+  expect text.contains("/svg' width='{size.0}{unit}' height='{size.1}{unit}' ")
+  print = Print.read(text)
+  expect (print.size * (repeat / 1800) - point(F64(size.0), F64(size.1))).length() < 1e-9
+  expect (print.origin * (repeat / 1800) - point(margin.0, margin.1)).length() < 1e-9
+}
+
+test "cuts a piece for a screen" with scenarios {
+  with_tool(() => {
+    screen = saved("--seed 1 --size 1920x1080")
+    confirm_cut(screen, (1920, 1080), "", 1620, (150, 0))
+    expect screen.contains("<animate")
+    expect run_command("--size 1200x800") == run_command("")
   })
 }
 
@@ -59,7 +104,10 @@ test "a command prints what it always has" with scenarios {
 test "the first hundred seeds give the cloths that they always have" {
   set_time_limit(120s)
   var sum: u32 = 0
-  for seed in 0..100 { sum = crc.crc32(sum, svg.document(Cloth(u64(seed)), 1)) }
+  for seed in 0..100 {
+    sum = crc.crc32(sum, svg.document(Cloth(u64(seed)), viewer.cut_for(1)))
+  }
+
   expect sum == 0xb5c21976
 }
 

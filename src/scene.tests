@@ -22,7 +22,7 @@ pub fn Scene.new(print: Print, ms: Int) -> Scene {
   for i, block in print.blocks {
     shapes = block.shapes(ms)
     for offset in block.offsets {
-      for shape in shapes { scene.stamp(shape, offset, i) }
+      for shape in shapes { scene.stamp(shape, print.origin + offset, i) }
     }
   }
 

@@ -4,18 +4,19 @@
 import ./cloth { Cloth }
 import ./day
 import ./figure { Figure, Paint }
-import ./geometry { Line, Point, tenths, units }
+import ./geometry { Line, Point, point, tenths, units }
+import ./layout { Layout }
 import ./motion { Track }
 import ./palette { Palette }
-import ./yardage { Repeats }
 
-pub fn document(cloth: Cloth, repeats: Repeats) -> Text {
-  width = repeats * yardage.width * tenths
-  height = repeats * yardage.height * tenths
-  mirror = if cloth.is_mirrored { " transform='matrix(-1 0 0 1 {width} 0)'" } else { "" }
+pub fn document(cloth: Cloth, cut: Layout) -> Text {
+  (width, height) = (cut.extent().x, cut.extent().y)
+  unit = cut.size.unit.suffix
+  size = "width='{cut.size.width}{unit}' height='{cut.size.height}{unit}'"
 
   // Cloths that are pasted into one page share its ids, so each id begins with its piece's name.
-  piece = "dunes{cloth.seed}x{repeats}"
+  var piece = "dunes{cloth.seed}x{cut.repeats}"
+  if cut.size != layout.usual { piece.add("-{cut.size}") }
 
   // Stamps run past the edges, where a frame of another shape would show them, so the piece is
   // clipped. The cotton runs past too, or its own soft edge would leave a hairline between tiles.
@@ -25,24 +26,36 @@ pub fn document(cloth: Cloth, repeats: Repeats) -> Text {
   // hidden. So a style makes the same cut with no id. The clipPath is for viewers that ignore it.
   trim = "clip-path='url(#{piece})' style='clip-path:inset(0) view-box'"
   var out = """
-    <svg xmlns='http://www.w3.org/2000/svg' width='1200' height='800' viewBox='0 0 {width} {height}'>
+    <svg xmlns='http://www.w3.org/2000/svg' {size} viewBox='0 0 {width} {height}'>
     <title>An Hour Behind the Dunes, no. {cloth.seed}</title>
     <clipPath id='{piece}'><rect width='{width}' height='{height}'/></clipPath>
     <g {trim}>
     <rect {ground} fill='#{cloth.palette.color(:cotton)}'/>
-    <g stroke-linecap='round' stroke-linejoin='round'{mirror}>
+    <g stroke-linecap='round' stroke-linejoin='round'{placement(cloth, cut)}>
 
     """
 
   for i, stamp in cloth.stamps {
     id = "{piece}s{i}"
     out.add("<defs><g id='{id}'>{element(stamp.figure, cloth.palette)}</g></defs>\n")
-    for (x, y) in stamp.offsets(repeats) {
+    for (x, y) in stamp.offsets(cut.window()) {
       out.add("<use href='#{id}' x='{x * tenths}' y='{y * tenths}'/>\n")
     }
   }
 
   out + "</g>\n</g>\n</svg>\n"
+}
+
+// Centers the block. The view box can't do that, since the trim's style needs it to start at 0.
+fn placement(cloth: Cloth, cut: Layout) -> Text {
+  margin = cut.margin()
+  if cloth.is_mirrored {
+    " transform='matrix(-1 0 0 1 {cut.extent().x - margin.x} {margin.y})'"
+  } else if margin != point(0, 0) {
+    " transform='matrix(1 0 0 1 {margin.x} {margin.y})'"
+  } else {
+    ""
+  }
 }
 
 fn element(figure: Figure, palette: Palette) -> Text {

@@ -3,6 +3,7 @@
 // picture.
 import ./cloth { Cloth }
 import ./geometry { Line, Point, point }
+import ./layout { Dimensions, Layout }
 import ./svg
 import ./yardage { Repeats }
 
@@ -246,11 +247,19 @@ pub fn Block.shapes(self, ms: Int) -> List<Shape> { @node.shapes(ms) }
 // Lists the block's animations, each before those inside it.
 pub fn Block.motions(self) -> List<Motion> { @node.motions() }
 
-// A mirrored cloth is seen from behind, so that the wind always blows to the right.
-pub data Print { size: Point, ground: Color, is_mirrored: Bool, blocks: List<Block> }
+// A mirrored cloth is seen from behind, so that the wind always blows to the right. `origin` is
+// where on the piece the blocks' offsets are measured from.
+pub data Print { size: Point, origin: Point, ground: Color, is_mirrored: Bool, blocks: List<Block> }
 
-pub fn Print.new(seed: u64, repeats: Repeats = 1) -> Print {
-  text = svg.document(Cloth(seed), repeats)
+pub fn cut_for(repeats: Repeats, size: Dimensions = layout.usual) -> Layout {
+  Layout.of(size, repeats) else panic("{size} is too long")
+}
+
+pub fn Print.new(seed: u64, repeats: Repeats = 1, size: Dimensions = layout.usual) -> Print {
+  Print.read(svg.document(Cloth(seed), cut_for(repeats, size)))
+}
+
+pub fn Print.read(text: Str) -> Print {
   root = read_tags(text)
 
   // test/printed.py checks the frame and the trim.
@@ -259,8 +268,10 @@ pub fn Print.new(seed: u64, repeats: Repeats = 1) -> Print {
   ground.confirm("rect", "x y width height fill")
   pattern.confirm("g", "stroke-linecap stroke-linejoin transform")
   [_, _, width, height] = numbers(root.text("viewBox")) else panic("a view box has four numbers")
-  mirror = pattern.attributes.get("transform")
-  expect mirror is none or mirror == "matrix(-1 0 0 1 {width} 0)"
+  matrix = pattern.attributes.get("transform") else "matrix(1 0 0 1 0 0)"
+  [a, b, c, d, x, y] =
+    numbers(matrix.trim_prefix("matrix(").trim_suffix(")")) else panic("a matrix has six numbers")
+  expect [a.abs(), b, c, d] == [1, 0, 0, 1]
 
   var blocks = List<Block>(), id = ""
   for tag in pattern.children {
@@ -277,8 +288,9 @@ pub fn Print.new(seed: u64, repeats: Repeats = 1) -> Print {
 
   Print {
     size: point(width, height) / 10,
+    origin: point(if a < 0 { width - x } else { x }, y) / 10,
     ground: Color(ground.text("fill")[1..]),
-    is_mirrored: mirror is not none,
+    is_mirrored: a < 0,
     blocks,
   }
 }

@@ -8,8 +8,9 @@ pub const span = 600
 pub const width = spans * span
 pub const height = 1200
 
-// How many repeats are shown each way.
-pub type Repeats = Int where 1 <= it <= 16
+// How many repeats a block has each way. No piece has more.
+pub const max_repeats = 16
+pub type Repeats = Int where 1 <= it <= max_repeats
 
 // How far apart a figure's impressions are, across the cloth.
 pub table Pitch | distance: Int {
@@ -22,13 +23,22 @@ pub data Stamp { figure: Figure, pitch: Pitch }
 type Coordinate = Int where -100_000 <= it <= 100_000
 type Distance = Int where 1 <= it <= 100_000
 
-// Numbers the first and last impressions of `low..=high` that touch `0..=extent`.
-fn impressions(low: Coordinate, high: Coordinate, pitch: Distance, extent: Distance) -> (Int, Int) {
+// The part of the cloth that a piece shows.
+pub data Window { left: Coordinate, right: Coordinate, top: Coordinate, bottom: Coordinate }
+
+// Numbers the first and last impressions of `low..=high` that touch `from..=to`.
+fn impressions(
+  low: Coordinate,
+  high: Coordinate,
+  pitch: Distance,
+  from: Coordinate,
+  to: Coordinate,
+) -> (Int, Int) {
   claim every n: Int {
-    (result.0 <= n <= result.1) == (high + n * pitch >= 0 and low + n * pitch <= extent)
+    (result.0 <= n <= result.1) == (high + n * pitch >= from and low + n * pitch <= to)
   }
 
-  (-high.floor_div(pitch), (extent - low).floor_div(pitch))
+  (-(high - from).floor_div(pitch), (to - low).floor_div(pitch))
 }
 
 fn whole(x: F64) -> Int { x.to_int() else panic("a figure's bounds are finite") }
@@ -40,19 +50,19 @@ fn touching(
   top: Coordinate,
   bottom: Coordinate,
   pitch: Pitch,
-  repeats: Repeats,
+  window: Window,
 ) -> List<(Int, Int)> {
   claim every column: Int, row: Int {
     (x, y) = (column * pitch.distance, row * height)
-    is_across = right + x >= 0 and left + x <= repeats * width
-    is_down = bottom + y >= 0 and top + y <= repeats * height
+    is_across = right + x >= window.left and left + x <= window.right
+    is_down = bottom + y >= window.top and top + y <= window.bottom
     if is_across and is_down {
       any at in result { at.0 == x and at.1 == y }
     }
   }
 
-  columns = impressions(left, right, pitch.distance, repeats * width)
-  rows = impressions(top, bottom, height, repeats * height)
+  columns = impressions(left, right, pitch.distance, window.left, window.right)
+  rows = impressions(top, bottom, height, window.top, window.bottom)
   var offsets = List<(Int, Int)>()
   for row in rows.0..rows.1 + 1 {
     for column in columns.0..columns.1 + 1 {
@@ -68,9 +78,9 @@ fn touching(
 }
 
 // Returns each offset at which the stamp shows at some time of day.
-pub fn Stamp.offsets(self, repeats: Repeats) -> List<(Int, Int)> {
+pub fn Stamp.offsets(self, window: Window) -> List<(Int, Int)> {
   bounds = @figure.bounds()
   (left, right) = (whole(bounds.low.x.floor()), whole(bounds.high.x.ceil()))
   (top, bottom) = (whole(bounds.low.y.floor()), whole(bounds.high.y.ceil()))
-  touching(left, right, top, bottom, @pitch, repeats)
+  touching(left, right, top, bottom, @pitch, window)
 }
