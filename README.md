@@ -9,8 +9,9 @@ A day lasts a minute. Every hour the indigo dunes step on, and their colors slid
     stet build
     tmp/main --seed 7 --out cloth.svg
     tmp/main --seed 7 --repeats 2 > yardage.svg
+    tmp/main --seed 7 --at oasis --size 297x210mm --out poster.svg
 
-Open the file in a browser. It has no script, and is about 1 MB, or up to 7 MB at 16 repeats. A viewer that doesn't animate shows the evening's pattern.
+Open the file in a browser. It has no script, and is about 1 MB, or up to 7 MB at 16 repeats. A viewer that doesn't animate shows the evening's pattern, unless `--at` chooses a time.
 
 It can also go on a web page, as an image, as a tiled background or pasted in. In a frame of any shape the whole piece is centered, as large as fits, and the page shows around it. Two things can spoil pasted cloths in Chromium, and images have neither:
 
@@ -22,6 +23,7 @@ It can also go on a web page, as an image, as a tiled background or pasted in. I
 | `-s`, `--seed N` | Which cloth to make, from 0 to 2^64 - 1. It's 1 unless given. It chooses the dyes, the wind, the dunes, the ornament, the veins and the oasis. |
 | `-r`, `--repeats N` | Show a block of N repeats across and N down, from 1 to 16. More than 2 or 3 plays slowly. |
 | `--size WxH` | Make the piece W by H pixels, or millimeters with `mm` after it. Each is a whole number from 1 to 20000. It's 1200x800 unless given. |
+| `--at TIME` | Make a still of that time on the cloth's clock: H:MM or HH:MM, from 0:00 to 23:59, or `oasis`, which means 5:30. |
 | `-o`, `--out FILE` | Save to a file instead of printing. |
 
 It exits with 2 for a wrong command line, and with 1 if it can't save.
@@ -31,6 +33,10 @@ It exits with 2 for a wrong command line, and with 1 if it can't save.
 A repeat is three wide to two high. The block of repeats is centered in the piece, as large as fits, and the same cloth carries on around it to all four edges. So `--size 1920x1080` has one repeat of 1620 by 1080, and 150 pixels more on each side. A size that would be more than 16 repeats across or down is refused.
 
 A piece that's a whole number of repeats across joins itself side to side, and one that's a whole number down joins itself top to bottom. Other cuts don't, so choose whole numbers for a tiled background or a fabric's repeat.
+
+### Stills
+
+A still has no animation in it, so it prints and shows in any viewer. It's what a browser shows of the moving piece at that time, even in mid-step. The loop opens at 21:00, and each minute of the clock takes 1/24 of a second, so `oasis` is 21.25 seconds in. Stills and moving pieces, at any times and sizes, can be pasted into one page.
 
 ## What's proved
 

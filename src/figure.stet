@@ -1,5 +1,6 @@
 // Everything that can be drawn. A figure can move, but it has no way to fade or to change its dye.
-import ./geometry { Bounds, Line, Point, Pose, point }
+import ./day { Minute }
+import ./geometry { Bounds, Line, Point, Pose, mix, point }
 import ./motion { Track }
 import ./palette { Dye }
 
@@ -12,6 +13,44 @@ pub type Figure =
   | sliding(Track<Point>, Figure)
   | turning(Track<F64>, Figure)
   | bending(Track<Line>, Paint)  // Each keyframe has the same number of points.
+
+// Returns the figure as it is at one minute of the loop.
+pub fn Figure.frozen(self, minute: Minute) -> Figure {
+  claim is_still_of(result, self)
+
+  match self {
+    :mark(_, _) => self
+    :group(parts) => :group(parts.map(part => part.frozen(minute)))
+    :placed(pose, inner) => :placed(pose, inner.frozen(minute))
+    :sliding(track, inner) => :placed(Pose { at: track.at(minute, mix) }, inner.frozen(minute))
+    :turning(track, inner) => {
+      angle = track.at(minute, (from, to, share) => from + (to - from) * share)
+      :placed(Pose { at: point(0, 0), angle }, inner.frozen(minute))
+    }
+    :bending(track, paint) => {
+      outline = track.at(
+        minute,
+        (from, to, share) => List.filled_by(from.size, i => mix(from[i], to[i], share)),
+      )
+      :mark([outline], paint)
+    }
+  }
+}
+
+// Nothing in `still` moves, and it has the parts of `moving`, in the same order and paints.
+spec fn is_still_of(still: Figure, moving: Figure) -> Bool {
+  match moving {
+    :mark(_, _) => identical(still, moving)
+    :group(parts) => still is :group(kept)
+      and kept.size == parts.size
+      and every i in 0..parts.size { is_still_of(kept[i], parts[i]) }
+    :placed(pose, inner) =>
+      still is :placed(same, kept) and identical(same, pose) and is_still_of(kept, inner)
+    :sliding(_, inner) | :turning(_, inner) =>
+      still is :placed(_, kept) and is_still_of(kept, inner)
+    :bending(_, paint) => still is :mark(lines, same) and lines.size == 1 and identical(same, paint)
+  }
+}
 
 // Returns a box that holds the figure all day long.
 pub fn Figure.bounds(self) -> Bounds {

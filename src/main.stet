@@ -1,11 +1,12 @@
 import cli
 import io
 import ./cloth { Cloth }
+import ./day
 import ./layout { Dimensions, Layout }
 import ./svg
 import ./yardage
 
-// Prints An Hour Behind the Dunes, a looping wax-print cloth, as an animated SVG.
+// Prints An Hour Behind the Dunes, a looping wax-print cloth, as an SVG that's animated or still.
 data Options {
   // which cloth to make
   seed: u64 = 1,
@@ -13,12 +14,18 @@ data Options {
   repeats: yardage.Repeats = 1,
   // W by H pixels, or millimeters as WxHmm: each 1 to 20000, and 16 repeats at most
   size: Dimensions = layout.usual,
+  // make a still of this time on the cloth's clock: 0:00 to 23:59, or oasis for 5:30
+  at: day.Time?,
   // save to this file instead of printing
   out: cli.File?,
 }
 
 Options is cli.Cli {
-  seed as "-s --seed N", repeats as "-r --repeats N", size as "--size WxH", out as "-o --out FILE"
+  seed as "-s --seed N",
+  repeats as "-r --repeats N",
+  size as "--size WxH",
+  at as "--at TIME",
+  out as "-o --out FILE"
 }
 
 fn too_long() -> cli.Error {
@@ -28,7 +35,7 @@ fn too_long() -> cli.Error {
 fn main() -> u8 {
   options = cli.read<Options>("dunes") catch e { return cli.report(e) }
   cut = Layout.of(options.size, options.repeats) else return cli.report(too_long())
-  picture = svg.document(Cloth(options.seed), cut)
+  picture = svg.document(Cloth(options.seed), cut, options.at)
   io.save_or_print(options.out?.path(), add => add(picture)) catch e {
     return io.report(1, "dunes: {e}")
   }

@@ -36,6 +36,10 @@ test "refuses a wrong value by its option's name, and touches no file" with scen
       ("--size", "1200x800px"),
       ("--size", "-1200x800"),
       ("--size", ""),
+      ("--at", "24:00"),
+      ("--at", "5:3"),
+      ("--at", "dawn --size 1920x1080"),
+      ("--at", ""),
     ] {
       for out in ["", "--out kept.svg", "--out new.svg"] {
         refused = run_command("{out} {option} {rest}")
@@ -66,6 +70,29 @@ test "cuts a piece for a screen" with scenarios {
     confirm_cut(screen, (1920, 1080), "", 1620, (150, 0))
     expect screen.contains("<animate")
     expect run_command("--size 1200x800") == run_command("")
+  })
+}
+
+test "makes stills of the oasis, for fabric and for a phone" with scenarios {
+  set_time_limit(120s)
+  with_tool(() => {
+    for (arguments, time, seconds, size, unit, repeat, margin) in [
+      ("--seed 7", "oasis", 21.25, (1200, 800), "", 1200.0, 0.0),
+      ("--seed 8 --size 1200x900mm --repeats 2", "14:45", 44.375, (1200, 900), "mm", 600.0, 50.0),
+      ("--size 1080x1920 --repeats 6", "21:00", 0.0, (1080, 1920), "", 180.0, 600.0),
+    ] {
+      still = saved("{arguments} --at {time}")
+      confirm_cut(still, size, unit, repeat, (0, margin))
+      expect not still.contains("<animate")
+      Print.read(still).confirm_still_of(Print.read(saved(arguments)), seconds)
+    }
+  })
+}
+
+test "the help explains sizes and stills" with scenarios {
+  with_tool(() => {
+    help = run_command("--help").stdout
+    expect ["--size WxH", "mm", "1200x800", "--at TIME", "oasis"].all(word => help.contains(word))
   })
 }
 

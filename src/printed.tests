@@ -1,9 +1,12 @@
 // Tests the rules in NOTES.md on the cloth that's printed. Each part is found by how it looks and
 // moves, and times are written out, so that these tests don't follow a slip in the code.
+import ./cloth { Cloth }
 import ./cuts { Cut, Hand }
+import ./day { Time }
 import ./geometry { Bounds, Line, Point, mix, point }
 import ./layout { Dimensions }
 import ./scene { Scene, box_of, encloses, points_in, spread_over }
+import ./svg
 import ./viewer { Block, Hue, Print, Shape }
 import ./yardage { Repeats }
 
@@ -595,6 +598,20 @@ test "a piece of any size is the same cloth, around a centered block, out to its
   corners = inside.corners()
   edges = List.filled_by(400, i => mix(corners[i % 4], corners[(i + 1) % 4], F64(i / 4) / 101))
   for at in edges + spread_over(inside) { expect cut.color(at) == endless.color(at - piece.origin) }
+}
+
+// From three until eight in the morning, when the patches travel and the calf turns.
+type Eventful = Int where 3 * 60 <= it <= 8 * 60
+
+test "a still is the moving cloth at that moment" (seed: u64, any_time: Time, busy: Eventful) {
+  set_time_limit(120s)
+  (designed, moving) = (Cloth(seed), Print(seed))
+
+  // The last two are halfway through the calf's turns.
+  for minutes in [any_time.since_midnight, busy, 5 * 60 + 6, 6 * 60 + 31] {
+    still = svg.document(designed, viewer.cut_for(1), Time { since_midnight: minutes })
+    Print.read(still).confirm_still_of(moving, F64((minutes - 21 * 60).floor_mod(24 * 60)) / 24)
+  }
 }
 
 // Unlike cloth.tests, this sees a jump in which shape is on top, or in which impressions are

@@ -2,14 +2,15 @@
 // This is plain text because an Html template refuses data in an animation's `values`. Only
 // numbers and the program's own words go in, so nothing needs escaping.
 import ./cloth { Cloth }
-import ./day
+import ./day { Time }
 import ./figure { Figure, Paint }
 import ./geometry { Line, Point, point, tenths, units }
 import ./layout { Layout }
 import ./motion { Track }
 import ./palette { Palette }
 
-pub fn document(cloth: Cloth, cut: Layout) -> Text {
+// Given a time, it writes a still.
+pub fn document(cloth: Cloth, cut: Layout, at: Time? = none) -> Text {
   (width, height) = (cut.extent().x, cut.extent().y)
   unit = cut.size.unit.suffix
   size = "width='{cut.size.width}{unit}' height='{cut.size.height}{unit}'"
@@ -17,6 +18,7 @@ pub fn document(cloth: Cloth, cut: Layout) -> Text {
   // Cloths that are pasted into one page share its ids, so each id begins with its piece's name.
   var piece = "dunes{cloth.seed}x{cut.repeats}"
   if cut.size != layout.usual { piece.add("-{cut.size}") }
+  if at is some(time) { piece.add("-at{time.since_midnight}") }
 
   // Stamps run past the edges, where a frame of another shape would show them, so the piece is
   // clipped. The cotton runs past too, or its own soft edge would leave a hairline between tiles.
@@ -37,7 +39,8 @@ pub fn document(cloth: Cloth, cut: Layout) -> Text {
 
   for i, stamp in cloth.stamps {
     id = "{piece}s{i}"
-    out.add("<defs><g id='{id}'>{element(stamp.figure, cloth.palette)}</g></defs>\n")
+    drawn = if at is some(time) { stamp.figure.frozen(time.into_loop()) } else { stamp.figure }
+    out.add("<defs><g id='{id}'>{element(drawn, cloth.palette)}</g></defs>\n")
     for (x, y) in stamp.offsets(cut.window()) {
       out.add("<use href='#{id}' x='{x * tenths}' y='{y * tenths}'/>\n")
     }
@@ -101,12 +104,10 @@ fn timing<T>(track: Track<T>) -> Text {
   var out = "dur='{day.length_ms / 1000}s' repeatCount='indefinite'"
   if track.is_even() { return out }
 
-  times = track.frames.map(frame => fraction_of_day(frame.ms))
+  times = track.frames.map(frame => "{F64(frame.part()) / F64(motion.day_parts)}")
   splines = track.frames[1..].map(frame => frame.ease.spline)
   out + " calcMode='spline' keyTimes='{times.join(";")}' keySplines='{splines.join(";")}'"
 }
-
-fn fraction_of_day(ms: Int) -> Text { "{F64(ms * 100_000 / day.length_ms) / 100_000}" }
 
 fn path(points: Line) -> Text {
   var out = "", x = 0, y = 0

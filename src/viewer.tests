@@ -97,8 +97,8 @@ fn eased(spline: [F64], share: F64) -> F64 {
   bezier(spline[1], spline[3], low)
 }
 
-fn Animation.at(self, ms: Int) -> Line {
-  now = F64(ms) / 60_000
+fn Animation.at(self, ms: F64) -> Line {
+  now = ms / 60_000
   next = @times.find_where(time => time > now) else return @values[@values.size - 1]
   var share = (now - @times[next - 1]) / (@times[next] - @times[next - 1])
   if not @splines.is_empty() { share = eased(@splines[next - 1], share) }
@@ -210,7 +210,7 @@ fn read_node(tag: Tag) -> Node {
 
 pub data Shape { ink: Ink, points: Line }
 
-fn Node.shapes(self, ms: Int) -> List<Shape> {
+fn Node.shapes(self, ms: F64) -> List<Shape> {
   match self {
     :path(lines, ink) => lines.map(points => Shape { ink, points })
     :bent(animation, ink) => [Shape { ink, points: animation.at(ms) }]
@@ -242,7 +242,10 @@ fn Node.motions(self) -> List<Motion> {
 pub type Block { node: Node, pub readonly offsets: List<Point> }
 
 // The day's last moment is 60,000.
-pub fn Block.shapes(self, ms: Int) -> List<Shape> { @node.shapes(ms) }
+pub fn Block.shapes(self, ms: Int) -> List<Shape> { @node.shapes(F64(ms)) }
+
+// The clock's minutes fall between milliseconds.
+pub fn Block.shapes_after(self, seconds: F64) -> List<Shape> { @node.shapes(1000 * seconds) }
 
 // Lists the block's animations, each before those inside it.
 pub fn Block.motions(self) -> List<Motion> { @node.motions() }
@@ -295,6 +298,21 @@ pub fn Print.read(text: Str) -> Print {
   }
 }
 
+// Checks a still against what a moving piece shows. Half a pixel, on a repeat 1200 wide, is 0.75.
+pub fn Print.confirm_still_of(self, moving: Print, seconds: F64) {
+  expect @size == moving.size and @origin == moving.origin and @ground == moving.ground
+  expect @is_mirrored == moving.is_mirrored and @blocks.size == moving.blocks.size
+  for i, block in @blocks {
+    expect block.motions().is_empty() and block.offsets == moving.blocks[i].offsets
+    (held, played) = (block.shapes(0), moving.blocks[i].shapes_after(seconds))
+    expect held.size == played.size
+    for j, shape in held {
+      expect shape.ink == played[j].ink and shape.points.size == played[j].points.size
+      expect every k, at in shape.points { (at - played[j].points[k]).length() < 0.75 }
+    }
+  }
+}
+
 test "an animation is read as a browser plays it" {
   tag = read_tags(
     """
@@ -307,7 +325,7 @@ test "an animation is read as a browser plays it" {
 
   // The second spline is CSS's `ease`, which is 80.24% of the way there at half time.
   for (ms, tip) in [(0, point(1, 2)), (15_000, point(6, 2)), (45_000, point(11, 10.024))] {
-    [shape] = read_node(tag).shapes(ms) else panic("there's one path")
+    [shape] = read_node(tag).shapes(F64(ms)) else panic("there's one path")
     expect shape.ink == Ink { color: Color { red: 255, green: 128, blue: 0 } }
     expect (shape.points[1] - tip).length() < 0.001
   }
