@@ -56,7 +56,7 @@ def check_frame(name, text, show, frame, cloth):
     untrimmed = re.sub(" (clip-path|style)='[^']*'", "", text)
     fitted = screenshot(as_image(untrimmed, placed(left, top, *cloth)), *page, untrimmed)
     unlike = differences(rows, fitted)
-    assert unlike == 0, f"{name}: {unlike} channels differ from a frame of three to two"
+    assert unlike == 0, f"{name}: {unlike} channels differ from a frame of its own shape"
 
 
 def check_tiles(name, text, width, zoom):

@@ -1,0 +1,40 @@
+#!/usr/bin/env python3
+"""Has Chromium show pieces that the built program has cut to size, alone and together."""
+from browser import differences, held_at, screenshot, skip_without_chromium
+from framed import as_image, check_frame, check_neighbors, pasted, run_all, saved
+
+
+def shown(arguments, width, height):
+    """Shows an image at the size that it gives itself."""
+    return screenshot("<img src='cloth.svg'>", width, height, held_at(saved("cut.svg", arguments), 17))
+
+
+def check_cuts(seed):
+    """Each piece has to match its part of a larger one, whose repeats are also 240 by 160."""
+    bolt = shown(f"-s {seed} -r 4 --size 960x640", 960, 640)
+    # The first two are whole numbers of repeats, so their opposite edges fall on the same cloth.
+    for width, height, repeats in [(480, 160, 1), (240, 480, 1), (334, 160, 1), (480, 402, 2)]:
+        rows = shown(f"-s {seed} -r {repeats} --size {width}x{height}", width, height)
+        left, top = 240 - (width - 240 * repeats) // 2, 160 - (height - 160 * repeats) // 2
+        part = [row[4 * left:4 * (left + width)] for row in bolt[top:top + height]]
+        unlike = differences([row[:4 * width] for row in rows], part)
+        assert unlike == 0, f"{width}x{height} of seed {seed} is off the cloth in {unlike} channels"
+
+
+def frame_checks():
+    screen = held_at(saved("screen.svg", "--seed 1 --size 1920x1080"), 0)
+    fabric = saved("fabric.svg", "--seed 8 --size 1200x900mm --repeats 2 --at 14:45")
+    phone = saved("phone.svg", "--size 1080x1920 --repeats 6 --at 21:00")
+    odd = saved("odd.svg", "--seed 7 --size 497x113 --at oasis")
+    yield check_frame, "screen.svg", screen, as_image, (480, 400), (480, 270)
+    yield check_frame, "fabric.svg", fabric, pasted, (600, 300), (400, 300)
+    yield check_frame, "phone.svg", phone, as_image, (500, 320), (180, 320)
+    yield check_frame, "odd.svg", odd, pasted, (497, 213), (497, 113)
+
+
+if __name__ == "__main__":
+    skip_without_chromium()
+    stills = ["--at oasis", "--at 6:31", "--at oasis --size 900x300"]
+    neighbors = [saved("still.svg", each) for each in stills]
+    neighbors += [held_at(saved("moving.svg", each), 40) for each in ["", "--size 600x900"]]
+    run_all([(check_cuts, 7), (check_neighbors, neighbors), *frame_checks()])
