@@ -34,15 +34,19 @@ def check_nothing_fades(text):
     assert sum(e.get("attributeName") == "d" for e in animations) == 27
 
 
-def check_trimmed(text):
+def check_trimmed(text, size=(1200, 800), unit=""):
     """All that's painted is cut to one still rectangle, which is exactly the piece."""
     svg = ET.fromstring(text)
     assert [e.tag for e in svg] == [f"{SVG}title", f"{SVG}clipPath", f"{SVG}g"], "it isn't trimmed"
     _, edges, painted = svg
     [rectangle] = edges
     left, top, width, height = svg.get("viewBox").split()
-    assert (left, top) == ("0", "0") and 2 * int(width) == 3 * int(height)
-    assert svg.attrib == {"width": "1200", "height": "800", "viewBox": svg.get("viewBox")}
+    assert (left, top) == ("0", "0")
+    # One side is whole, and the other is the nearest float.
+    across, down = float(width), float(height)
+    assert across == down * size[0] / size[1] or down == across * size[1] / size[0]
+    asked = {"width": f"{size[0]}{unit}", "height": f"{size[1]}{unit}"}
+    assert svg.attrib == {**asked, "viewBox": svg.get("viewBox")}
     assert (rectangle.tag, rectangle.attrib) == (f"{SVG}rect", {"width": width, "height": height})
     assert list(edges.attrib) == ["id"] and len(rectangle) == 0
     assert painted.attrib == {
@@ -90,7 +94,17 @@ yardage = [cloth("--seed", str(n), "--repeats", str(n)) for n in range(2, 16)]
 for text in yardage:
     check_trimmed(text)
 
-check_ids(cloths + yardage)
+# These include the largest, the longest and the smallest pieces.
+orders = []
+for size, repeats in [((19998, 13332), 16), ((20000, 834), 1), ((1875, 20000), 1), ((1, 1), 10)]:
+    for unit in ["", "mm"]:
+        for at in [[], ["--at", "0:00"], ["--at", "6:31"]]:
+            text = cloth("--size", f"{size[0]}x{size[1]}{unit}", "--repeats", str(repeats), *at)
+            check_trimmed(text, size, unit)
+            assert (b"<animate" in text) == (not at)
+            orders.append(text)
+
+check_ids(cloths + yardage + orders + [cloth("--at", "21:00"), cloth("--size", "1200x800mm")])
 
 # The optimized program has to keep its cloths too. src/main.tests says when a sum may change.
 assert zlib.crc32(b"".join(cloths + yardage)) == 0xd9cf66a8, "a seed's cloth has changed"
