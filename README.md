@@ -1,6 +1,6 @@
 # An Hour Behind the Dunes
 
-Makes an endlessly looping wax-print cloth, as an animated SVG.
+Makes an endlessly looping wax-print cloth, as an animated SVG of any size, or as a still of any moment.
 
 A day lasts a minute. Every hour the indigo dunes step on, and their colors slide after them, an hour late. A caravan plods behind. Twenty seconds in, the hour before dawn, every patch has left its medallion: the flowers are palms, the wheels are a house and a well, and the suns are a dome and the light in a doorway. Only the smallest camel looks back. Then the sand moves on.
 
@@ -11,7 +11,7 @@ A day lasts a minute. Every hour the indigo dunes step on, and their colors slid
     tmp/main --seed 7 --repeats 2 > yardage.svg
     tmp/main --seed 7 --at oasis --size 297x210mm --out poster.svg
 
-Open the file in a browser. It has no script, and is about 1 MB, or up to 7 MB at 16 repeats. A viewer that doesn't animate shows the evening's pattern, unless `--at` chooses a time.
+Open the file in a browser. It has no script, and is about 1 MB, or up to 8 MB at 16 repeats. A viewer that doesn't animate shows the evening's pattern, unless `--at` chooses a time.
 
 It can also go on a web page, as an image, as a tiled background or pasted in. In a frame of any shape the whole piece is centered, as large as fits, and the page shows around it. Two things can spoil pasted cloths in Chromium, and images have neither:
 
@@ -48,9 +48,12 @@ The proofs are about the numbers and keyframes that place things, for any seed o
 - On each hour, a row's washes are where its sand was an hour before, but for one fixed offset. The exception is from five until six, when they stand where the sand is at five. That the offset is small is only tested.
 - The patches lag in the same way from eight in the morning until three at night, and their outlines are given the sand's track. Of a row's four layers, just the second is given the washes' track. What's drawn on each layer is only tested.
 - There are as many patches as the oasis has pieces. Each is one rigid swatch that only slides and turns, and it stands still at its given place from five until six. That those places and angles make up the oasis is only tested.
-- There are five camels, and only the last in line is a calf. A glance starts no earlier than five, is complete from 0.6 seconds later until six, and is over by seven. That it turns the calf's head, and no other, is only tested.
+- There are five camels, and only the last in line is a calf. A glance starts no earlier than five, is complete from 0.6 seconds later until 6:21, and is over by 6:46. That it turns the calf's head, and no other, is only tested.
 - The band's spot rests on the present hour's seat for the first 1.9 seconds of each hour. That the hour's star or sun is at that seat is only tested.
-- Given a figure's bounds, every impression that touches the piece is listed for printing. Finding the bounds is only tested.
+- A size is accepted for a number of repeats if the piece would be at most 16 repeats across and down, and otherwise refused. Reading it from the command line is only tested.
+- The stretch of cloth that's chosen for a piece holds the whole block in its middle, and is at least as wide and as high as the piece. Scaling and placing it in the SVG is only tested.
+- Given a figure's bounds, every impression that touches that stretch is listed for printing. Finding the bounds is only tested.
+- A figure that's frozen for a still has nothing that moves, and has the moving figure's parts, in the same order and paints. A time is counted from 21:00, and the two keyframes that are found for a minute are the ones around it, to within a millisecond. Blending them, and so where each shape is, is only tested.
 
 ## What's only tested
 
@@ -58,6 +61,9 @@ The tests have a viewer of their own, which reads the SVG back, plays it to any 
 
 - The SVG has the shapes, inks and places that were designed.
 - The day ends looking as it began, and whatever reaches the piece from another repeat is printed on it.
+- A piece of any size is centered on its block, undistorted, and shows the same cloth as a single repeat does, out to its edges.
+- Every point of a still is within half a pixel of the moving cloth's, on a repeat 1200 wide, and no shape is added or dropped.
+- The ropes are tied on at both ends, and each ring of outlines is on a medallion.
 - The dunes and all their outlines step every hour, and no bare cotton opens between the rows. Each wash and each patch is an hour behind an outline of its own, except around the oasis's hour.
 - At least a quarter of every patch can be seen from eight in the morning until three at night. The road shows under the camels.
 - Before dawn the patches stand still, and palms, a well and a lit doorway can be seen, as can the washes and the empty outlines. The house and the well stand on the road until it steps. The caravan has just passed, and only the smallest camel is seen to look back, though a frond may hide part of its head.
@@ -66,12 +72,15 @@ The tests have a viewer of their own, which reads the SVG back, plays it to any 
 
 The other tests show these:
 
-- The first hundred seeds, the largest one and every number of repeats still print what they did, by checksum.
+- The first hundred seeds, the largest one and every number of repeats still print what they did when the calf's turn was mended, by checksum. On three seeds, at seven moments outside its turns, every shape is where it was before that.
+- On two seeds, at every 5 ms of its turns, the calf's head moves without a jump, and keeps its eye, its mouth and over nine tenths of its area.
 - In every colorway, each dye looks like its name.
 - On generated seeds, before the SVG is written: every shape ends the day where one began it, no foot swings backward, and for the whole hour before dawn the patches are exactly the oasis's pieces.
 - On the SVG of 21 seeds: planted feet are on the road's crest and shift with it, nothing fades or changes color, and the cloths all differ.
 - In Chromium's pixels, for two seeds: one repeat matches each quarter of a larger piece, and the last frame matches the first.
-- On the SVG of every number of repeats: all the paint is under one still cut at the piece's edges, and different cloths share no ids.
+- On the SVG of every number of repeats, and of the largest, longest and smallest sizes: all the paint is under one fixed cut at the piece's edges, and different pieces share no ids.
+- In Chromium's own playing of three seeds, at ten times each: every point of a still is within half a pixel.
+- In Chromium's screenshots of cut pieces: four match their parts of a larger piece, and four show whole in frames of other shapes, with nothing outside them. Five stills and moving pieces of one seed, on one page, each look as they do alone.
 - In Chromium's screenshots of eleven wide and tall frames, with the cloth as an image or pasted in: the whole piece shows as it does at three to two, and nothing is painted outside it. The page doesn't show between background tiles, even when it's zoomed, and three cloths on one page each look as they do alone. So does a cloth that follows a copy of itself, hidden in any of eight ways.
 
 No other browser has been tried.
