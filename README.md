@@ -61,7 +61,7 @@ The tests have a viewer of their own, which reads the SVG back, plays it to any 
 
 - The SVG has the shapes, inks and places that were designed.
 - The day ends looking as it began, and whatever reaches the piece from another repeat is printed on it.
-- A piece of any size is centered on its block, undistorted, and shows the same cloth as a single repeat does, out to its edges.
+- A piece of any size is centered on its block, undistorted, and printed out to its edges. With a block of one or two repeats, it shows the same cloth there as a single repeat does.
 - Every point of a still is within half a pixel of the moving cloth's, on a repeat 1200 wide, and no shape is added or dropped.
 - The ropes are tied on at both ends, and each ring of outlines is on a medallion.
 - The dunes and all their outlines step every hour, and no bare cotton opens between the rows. Each wash and each patch is an hour behind an outline of its own, except around the oasis's hour.

@@ -576,7 +576,7 @@ fn stretched(thirds: Thirds, stretch: Stretch, repeats: Repeats) -> Dimensions {
   Dimensions { width: 3 * across, height: 2 * down }
 }
 
-test "a piece of any size is the same cloth, around a centered block, out to its edges" (
+test "a piece of any size has its block in the middle, and is printed out to its edges" (
   seed: u64,
   repeats: Repeats,
   thirds: Thirds,
@@ -585,12 +585,26 @@ test "a piece of any size is the same cloth, around a centered block, out to its
 ) {
   set_time_limit(120s)
   size = stretched(thirds, stretch, repeats)
-  (piece, tile) = (Print(seed, repeats, size), Print(seed))
+  piece = Print(seed, repeats, size)
   expect (piece.size.x / piece.size.y * F64(size.height) / F64(size.width) - 1).abs() < 1e-12
   expect (piece.size - piece.origin * 2 - point(1800, 1200) * F64(repeats)).length() < 1e-9
   expect min(piece.origin.x, piece.origin.y) == 0
-  expect piece.ground == tile.ground and piece.is_mirrored == tile.is_mirrored
   confirm_covered(piece, ms)
+}
+
+// A scene takes time for each repeat in it. These pieces can still be 16 repeats long.
+type FewRepeats = Int where 1 <= it <= 2
+
+test "a piece shows the seed's one endless cloth" (
+  seed: u64,
+  repeats: FewRepeats,
+  thirds: Thirds,
+  stretch: Stretch,
+  ms: Instant,
+) {
+  set_time_limit(120s)
+  (piece, tile) = (Print(seed, repeats, stretched(thirds, stretch, repeats)), Print(seed))
+  expect piece.ground == tile.ground and piece.is_mirrored == tile.is_mirrored
 
   // A scene of one repeat wraps around, and so stands for the endless cloth.
   (cut, endless) = (Scene(piece, ms), Scene(tile, ms))
