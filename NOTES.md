@@ -10,11 +10,12 @@ None.
 4. The oasis is made only of shapes that are on the cloth all day. Nothing on the cloth fades in, is uncovered, grows or changes color. Patches may overlap as they travel and in the oasis. They may in the ornament too, but at least a quarter of each can be seen there.
 5. The dunes step to a new place every hour, and their colors get there an hour late.
 6. Once a day, in the hour before dawn, which is five to six on every cloth, there's an oasis with palms, a well and a lit doorway. The caravan has just passed it, and only the smallest camel looks back. Its head turns smoothly, and never has less than half its usual area. A frond may cross it.
-7. A seed always gives the same cloth, in every version, and another seed gives other veins and another place. The owner has allowed one change: how the calf turns, from 5:00 to 5:15 and from 6:21 to 6:46.
+7. A seed always gives the same cloth, in every version, in its own colors unless `--colorway` names others, and another seed gives other veins and another place. The owner has allowed one change: how the calf turns, from 5:00 to 5:15 and from 6:21 to 6:46.
 8. A frame of any shape shows the whole piece, undistorted, centered and as large as fits, and nothing is painted outside its four edges. That holds as an image and when pasted into a page, so pasted pieces don't overlap.
 9. The block that `--repeats` asks for is centered in the piece, undistorted and as large as fits. A piece is at most 16 repeats across and 16 down.
 10. A still has no animation, and is the moving cloth at that moment, with nothing added, dropped or moved. Every point is within half a pixel of where a browser shows it, on a repeat 1200 wide.
-11. Stills and moving pieces, of any seeds, times and sizes, can be pasted into one page, and each looks as it does alone.
+11. Stills and moving pieces, of any seeds, times, sizes and colorways, can be pasted into one page, and each looks as it does alone.
+12. A colorway changes only the colors. Every dye becomes the named colorway's, including the bare cotton and the veins. Every shape is the seed's own, and is in the same place at every moment.
 
 ## Other rules
 - The patches start to gather at three, and are home again by eight.
@@ -26,4 +27,5 @@ None.
 - The calf looks back by swinging its muzzle up and over, so halfway through a turn it points at the sky.
 - Copies of one piece can be pasted into one page, and hiding one doesn't affect the others, unless the page forbids inline styles.
 - A size is written in digits, with a small `x` and no spaces. `mm` comes once, at the end, and there's no other unit.
+- Naming a seed's own colorway gives the very same file as leaving the option out.
 - `--out` replaces a file that's already there.
