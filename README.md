@@ -10,6 +10,7 @@ A day lasts a minute. Every hour the indigo dunes step on, and their colors slid
     tmp/main --seed 7 --out cloth.svg
     tmp/main --seed 7 --repeats 2 > yardage.svg
     tmp/main --seed 7 --at oasis --size 297x210mm --out poster.svg
+    tmp/main --seed 7 --colorway harmattan --out soft.svg
 
 Open the file in a browser. It has no script, and is about 1 MB, or up to 8 MB at 16 repeats. A viewer that doesn't animate shows the evening's pattern, unless `--at` chooses a time.
 
@@ -20,13 +21,26 @@ It can also go on a web page, as an image, as a tiled background or pasted in. I
 
 | Option | Meaning |
 |-|-|
-| `-s`, `--seed N` | Which cloth to make, from 0 to 2^64 - 1. It's 1 unless given. It chooses the dyes, the wind, the dunes, the ornament, the veins and the oasis. |
+| `-s`, `--seed N` | Which cloth to make, from 0 to 2^64 - 1. It's 1 unless given. It chooses the colorway, the wind, the dunes, the ornament, the veins and the oasis. |
+| `--colorway NAME` | Print in `market`, `kola`, `lagoon`, `hibiscus` or `harmattan`, instead of the seed's own colorway. |
 | `-r`, `--repeats N` | Show a block of N repeats across and N down, from 1 to 16. More than 2 or 3 plays slowly. |
 | `--size WxH` | Make the piece W by H pixels, or millimeters with `mm` after it. Each is a whole number from 1 to 20000. It's 1200x800 unless given. |
 | `--at TIME` | Make a still of that time on the cloth's clock: H:MM or HH:MM, from 0:00 to 23:59, or `oasis`, which means 5:30. |
 | `-o`, `--out FILE` | Save to a file instead of printing. |
 
 It exits with 2 for a wrong command line, and with 1 if it can't save.
+
+### Colorways
+
+A colorway changes every dye, including the bare cotton and the veins, and nothing else. The shapes and their motion are still the seed's.
+
+| Name | How it looks |
+|-|-|
+| `market` | Classic navy, emerald and rose, on cream. |
+| `kola` | Warm violet, olive and burnt orange, on tan. |
+| `lagoon` | Cool sea blue, turquoise and gold, on ivory. |
+| `hibiscus` | Vivid royal blue, leaf green and hot pink, on pale peach. |
+| `harmattan` | Soft slate, sage and dusty rose, on sand. |
 
 ### Sizes
 
@@ -36,7 +50,7 @@ A piece that's a whole number of repeats across joins itself side to side, and o
 
 ### Stills
 
-A still has no animation in it, so it prints and shows in any viewer. It's what a browser shows of the moving piece at that time, even in mid-step. The loop opens at 21:00, and each minute of the clock takes 1/24 of a second, so `oasis` is 21.25 seconds in. Stills and moving pieces, at any times and sizes, can be pasted into one page.
+A still has no animation in it, so it prints and shows in any viewer. It's what a browser shows of the moving piece at that time, even in mid-step. The loop opens at 21:00, and each minute of the clock takes 1/24 of a second, so `oasis` is 21.25 seconds in. Stills and moving pieces, at any times and sizes and in any colorways, can be pasted into one page.
 
 ## What's proved
 

@@ -3,6 +3,7 @@ import io
 import ./cloth { Cloth }
 import ./day
 import ./layout { Dimensions, Layout }
+import ./palette { Palette }
 import ./svg
 import ./yardage
 
@@ -10,6 +11,8 @@ import ./yardage
 data Options {
   // which cloth to make
   seed: u64 = 1,
+  // print in these colors instead of the seed's own
+  colorway: Palette?,
   // center a block of N by N repeats, as large as fits
   repeats: yardage.Repeats = 1,
   // W by H pixels, or millimeters as WxHmm: each 1 to 20000, and 16 repeats at most
@@ -22,6 +25,7 @@ data Options {
 
 Options is cli.Cli {
   seed as "-s --seed N",
+  colorway as "--colorway NAME",
   repeats as "-r --repeats N",
   size as "--size WxH",
   at as "--at TIME",
@@ -35,7 +39,7 @@ fn too_long() -> cli.Error {
 fn main() -> u8 {
   options = cli.read<Options>("dunes") catch e { return cli.report(e) }
   cut = Layout.of(options.size, options.repeats) else return cli.report(too_long())
-  picture = svg.document(Cloth(options.seed), cut, options.at)
+  picture = svg.document(Cloth(options.seed), cut, options.at, options.colorway)
   io.save_or_print(options.out?.path(), add => add(picture)) catch e {
     return io.report(1, "dunes: {e}")
   }

@@ -89,6 +89,64 @@ test "makes stills of the oasis, for fabric and for a phone" with scenarios {
   })
 }
 
+// Each colorway, and a seed that had its colors before they could be chosen.
+const colorways = [("market", 2), ("kola", 4), ("lagoon", 23), ("hibiscus", 7), ("harmattan", 8)]
+
+// Checks that a piece is the plain one in another seed's colors.
+fn confirm_colorway(arguments: Str, name: Str, lender: Int) {
+  dyed = saved("{arguments} --colorway {name}")
+  expect viewer.without_colors(dyed) == viewer.without_colors(saved(arguments))
+  expect viewer.colors(dyed) == viewer.colors(saved("--seed {lender}"))
+}
+
+test "each name gives the colors of its seed" with scenarios {
+  set_time_limit(120s)
+  with_tool(() => {
+    for (name, seed) in colorways { confirm_colorway("--seed 7", name, seed) }
+  })
+}
+
+test "a colorway works with stills, sizes and repeats" with scenarios {
+  set_time_limit(120s)
+  with_tool(() => {
+    confirm_colorway("--seed 8 --at oasis --size 297x210mm", "lagoon", 23)
+    confirm_colorway("--repeats 2", "kola", 4)
+  })
+}
+
+test "naming a seed's own colorway changes nothing" with scenarios {
+  set_time_limit(120s)
+  with_tool(() => {
+    for (name, seed) in colorways {
+      expect saved("--seed {seed} --colorway {name}") == saved("--seed {seed}")
+    }
+  })
+}
+
+test "refuses any other colorway, lists the five and touches no file" with scenarios {
+  with_tool(() => {
+    write_file("kept.svg", "as it was")
+    for value in ["sunset", "Market", "lag", "KOLA", "kolas", "kola,lagoon", "2"] {
+      for out in ["", "--out kept.svg", "--out new.svg"] {
+        expect run_command("{out} --colorway {value}") == CommandResult {
+          exit_code: 2,
+          stderr: "dunes: --colorway has to be one of market, kola, lagoon, hibiscus, harmattan "
+            + "(see --help)\n",
+        }
+      }
+    }
+
+    expect read_file("kept.svg") == "as it was" and read_file("new.svg") is none
+  })
+}
+
+test "the help lists the colorways" with scenarios {
+  with_tool(() => {
+    help = run_command("--help").stdout
+    expect help.contains("--colorway NAME") and colorways.all(((name, _)) => help.contains(name))
+  })
+}
+
 test "the help explains sizes and stills" with scenarios {
   with_tool(() => {
     help = run_command("--help").stdout

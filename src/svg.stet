@@ -9,8 +9,9 @@ import ./layout { Layout }
 import ./motion { Track }
 import ./palette { Palette }
 
-// Given a time, it writes a still.
-pub fn document(cloth: Cloth, cut: Layout, at: Time? = none) -> Text {
+// Given a time, it writes a still. Given a colorway, it uses that in place of the cloth's own.
+pub fn document(cloth: Cloth, cut: Layout, at: Time? = none, colorway: Palette? = none) -> Text {
+  palette = colorway else cloth.palette
   (width, height) = (cut.extent().x, cut.extent().y)
   unit = cut.size.unit.suffix
   size = "width='{cut.size.width}{unit}' height='{cut.size.height}{unit}'"
@@ -19,6 +20,7 @@ pub fn document(cloth: Cloth, cut: Layout, at: Time? = none) -> Text {
   var piece = "dunes{cloth.seed}x{cut.repeats}"
   if cut.size != layout.usual { piece.add("-{cut.size}") }
   if at is some(time) { piece.add("-at{time.since_midnight}") }
+  if palette != cloth.palette { piece.add("-{palette.name}") }
 
   // Stamps run past the edges, where a frame of another shape would show them, so the piece is
   // clipped. The cotton runs past too, or its own soft edge would leave a hairline between tiles.
@@ -32,7 +34,7 @@ pub fn document(cloth: Cloth, cut: Layout, at: Time? = none) -> Text {
     <title>An Hour Behind the Dunes, no. {cloth.seed}</title>
     <clipPath id='{piece}'><rect width='{width}' height='{height}'/></clipPath>
     <g {trim}>
-    <rect {ground} fill='#{cloth.palette.color(:cotton)}'/>
+    <rect {ground} fill='#{palette.color(:cotton)}'/>
     <g stroke-linecap='round' stroke-linejoin='round'{placement(cloth, cut)}>
 
     """
@@ -40,7 +42,7 @@ pub fn document(cloth: Cloth, cut: Layout, at: Time? = none) -> Text {
   for i, stamp in cloth.stamps {
     id = "{piece}s{i}"
     drawn = if at is some(time) { stamp.figure.frozen(time.into_loop()) } else { stamp.figure }
-    out.add("<defs><g id='{id}'>{element(drawn, cloth.palette)}</g></defs>\n")
+    out.add("<defs><g id='{id}'>{element(drawn, palette)}</g></defs>\n")
     for (x, y) in stamp.offsets(cut.window()) {
       out.add("<use href='#{id}' x='{x * tenths}' y='{y * tenths}'/>\n")
     }

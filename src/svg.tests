@@ -1,5 +1,9 @@
 import ./geometry { line }
+import ./layout { Dimensions }
 import ./motion { Keyframe }
+import ./palette { Dye }
+import ./viewer
+import ./yardage { Repeats }
 
 test "rounding doesn't build up along a path" {
   expect path(line([(1, 2), (1.04, 2), (1.08, 2), (1.12, -1)])) == "M10 20l0 0 1 0 0 -30"
@@ -19,4 +23,30 @@ test "every track lasts a minute and repeats forever" {
   expect timing(uneven)
     == "dur='60s' repeatCount='indefinite' calcMode='spline' "
       + "keyTimes='0;0.25;1' keySplines='.45 0 .3 1;0 0 1 1'"
+}
+
+test "a colorway swaps each dye for its own, and changes nothing else" (
+  seed: u64,
+  colorway: Palette,
+  repeats: Repeats,
+  size: Dimensions,
+  at: Time?,
+) {
+  set_time_limit(120s)
+  designed = Cloth(seed)
+  cut = Layout.of(size, repeats) else viewer.cut_for(repeats)
+  var expected = viewer.unnamed(document(designed, cut, at))
+  for dye in Dye.all {
+    expected = expected.replace("#{designed.palette.color(dye)}", "#{colorway.color(dye)}")
+  }
+
+  expect viewer.unnamed(document(designed, cut, at, colorway)) == expected
+}
+
+test "no two colorways of a piece share an id" {
+  designed = Cloth(7)
+  names = Palette.all.map(
+    colorway => viewer.piece_name(document(designed, viewer.cut_for(1), none, colorway))
+  )
+  expect Set.of(names).size == 5
 }

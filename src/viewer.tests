@@ -313,6 +313,27 @@ pub fn Print.confirm_still_of(self, moving: Print, seconds: F64) {
   }
 }
 
+// Returns the colors that a piece uses, sorted.
+pub fn colors(text: Str) -> List<Text> {
+  var found = Set<Text>()
+  for attribute in ["fill='#", "stroke='#"] {
+    for rest in text.split_text(attribute).list()[1..] { found.add(rest[..6]) }
+  }
+
+  found.keys().sorted()
+}
+
+// Returns the name that each of a piece's ids begins with.
+pub fn piece_name(text: Str) -> Text { read_tags(text).children[1].text("id") }
+
+pub fn unnamed(text: Str) -> Text { text.replace(piece_name(text), "") }
+
+pub fn without_colors(text: Str) -> Text {
+  var plain = unnamed(text)
+  for color in colors(text) { plain = plain.replace("#{color}", "#") }
+  plain
+}
+
 test "an animation is read as a browser plays it" {
   tag = read_tags(
     """
