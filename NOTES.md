@@ -28,4 +28,5 @@ None.
 - Copies of one piece can be pasted into one page, and hiding one doesn't affect the others, unless the page forbids inline styles.
 - A size is written in digits, with a small `x` and no spaces. `mm` comes once, at the end, and there's no other unit.
 - Naming a seed's own colorway gives the very same file as leaving the option out.
+- If `--colorway` is given more than once, the last name is used, but each has to be one of the five.
 - `--out` replaces a file that's already there.

@@ -1,5 +1,6 @@
 import cli
 import io
+import system
 import ./cloth { Cloth }
 import ./day
 import ./layout { Dimensions, Layout }
@@ -11,8 +12,8 @@ import ./yardage
 data Options {
   // which cloth to make
   seed: u64 = 1,
-  // print in these colors instead of the seed's own
-  colorway: Palette?,
+  // use the last colorway named, instead of the seed's own
+  colorway: List<Palette>,
   // center a block of N by N repeats, as large as fits
   repeats: yardage.Repeats = 1,
   // W by H pixels, or millimeters as WxHmm: each 1 to 20000, and 16 repeats at most
@@ -36,10 +37,23 @@ fn too_long() -> cli.Error {
   cli.invalid("dunes", "--size would be more than 16 repeats across or down")
 }
 
+// cli lists the choices after a wrong name, but not if it's missing or starts with a dash.
+fn with_colorways_listed(take e: cli.Error) -> cli.Error {
+  if e.name == "--colorway" and e.reason is :missing_value | :value_starts_with_dash {
+    names = Palette.all.map(colorway => colorway.name).join(", ")
+    cli.invalid("dunes", "--colorway has to be one of {system.unquoted_line(names)}")
+  } else {
+    e
+  }
+}
+
 fn main() -> u8 {
-  options = cli.read<Options>("dunes") catch e { return cli.report(e) }
+  options = cli.read<Options>("dunes") catch e { return cli.report(with_colorways_listed(e)) }
   cut = Layout.of(options.size, options.repeats) else return cli.report(too_long())
-  picture = svg.document(Cloth(options.seed), cut, options.at, options.colorway)
+
+  // The option is a list so that a wrong name is refused even when a good one follows it.
+  colorway = options.colorway.last()
+  picture = svg.document(Cloth(options.seed), cut, options.at, colorway)
   io.save_or_print(options.out?.path(), add => add(picture)) catch e {
     return io.report(1, "dunes: {e}")
   }

@@ -123,10 +123,28 @@ test "naming a seed's own colorway changes nothing" with scenarios {
   })
 }
 
+test "of two colorways, the last is used" with scenarios {
+  with_tool(() => {
+    expect saved("--colorway lagoon --colorway kola") == saved("--colorway kola")
+  })
+}
+
 test "refuses any other colorway, lists the five and touches no file" with scenarios {
   with_tool(() => {
     write_file("kept.svg", "as it was")
-    for value in ["sunset", "Market", "lag", "KOLA", "kolas", "kola,lagoon", "2"] {
+    for value in [
+      "sunset",
+      "Market",
+      "lag",
+      "KOLA",
+      "kolas",
+      "kola,lagoon",
+      "2",
+      "-kola",
+      "",
+      "sunset --colorway kola",
+      "kola --colorway sunset",
+    ] {
       for out in ["", "--out kept.svg", "--out new.svg"] {
         expect run_command("{out} --colorway {value}") == CommandResult {
           exit_code: 2,
