@@ -104,7 +104,15 @@ for size, repeats in [((19998, 13332), 16), ((20000, 834), 1), ((1875, 20000), 1
             assert (b"<animate" in text) == (not at)
             orders.append(text)
 
-check_ids(cloths + yardage + orders + [cloth("--at", "21:00"), cloth("--size", "1200x800mm")])
+# The largest piece again, in every colorway.
+dyed = []
+for name in ["market", "kola", "lagoon", "hibiscus", "harmattan"]:
+    for at in [[], ["--at", "oasis"]]:
+        text = cloth("--seed", "7", "--size", "19998x13332mm", "--repeats", "16", "--colorway", name, *at)
+        check_trimmed(text, (19998, 13332), "mm")
+        dyed.append(text)
+
+check_ids(cloths + yardage + orders + dyed + [cloth("--at", "21:00"), cloth("--size", "1200x800mm")])
 
 # The optimized program has to keep its cloths too. src/main.tests says when a sum may change.
 assert zlib.crc32(b"".join(cloths + yardage)) == 0xd9cf66a8, "a seed's cloth has changed"
