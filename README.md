@@ -54,7 +54,7 @@ A still has no animation in it, so it prints and shows in any viewer. It's what 
 
 ## What's proved
 
-The proofs are about the numbers and keyframes that place things, for any seed on which the program doesn't panic. They stop there. The shapes, the dyes, the order of printing, the motion between keyframes and the SVG itself are only tested.
+The proofs are about the numbers and keyframes that place things, for any seed on which the program doesn't panic. They stop there, but for the last one below. The shapes, the dyes, the order of printing, the motion between keyframes and what the SVG shows are only tested.
 
 - A foot that's down doesn't slide along the sand, one that lifts lands a stride further on, and every camel always has a fore foot and a hind foot down. The caravan has as many figures as camels and ropes, and each is given the very track that shifts the road.
 - After a day, every foot is exactly one repeat further on, in the same part of its step.
@@ -68,6 +68,7 @@ The proofs are about the numbers and keyframes that place things, for any seed o
 - The stretch of cloth that's chosen for a piece holds the whole block in its middle, and is at least as wide and as high as the piece. Scaling and placing it in the SVG is only tested.
 - Given a figure's bounds, every impression that touches that stretch is listed for printing. Finding the bounds is only tested.
 - A figure that's frozen for a still has nothing that moves, and has the moving figure's parts, in the same order and paints. A time is counted from 21:00, and the two keyframes that are found for a minute are the ones around it, to within a millisecond. Blending them, and so where each shape is, is only tested.
+- Writing a cloth in its own colorway gives the very same SVG as naming none, at any size and time. Reading the name from the command line, and what the other colorways do, are only tested.
 
 ## What's only tested
 
@@ -88,13 +89,15 @@ The other tests show these:
 
 - The first hundred seeds, the largest one and every number of repeats still print what they did when the calf's turn was mended, by checksum. On three seeds, at seven moments outside its turns, every shape is where it was before that.
 - On two seeds, at every 5 ms of its turns, the calf's head moves without a jump, and keeps its eye, its mouth and over nine tenths of its area.
-- In every colorway, each dye looks like its name.
+- In every colorway, each dye looks like its name. `market`, `kola`, `lagoon`, `hibiscus` and `harmattan` give the colors of seeds 2, 4, 23, 7 and 8.
+- On generated seeds, sizes and times, a colorway's SVG is the seed's own, byte for byte, but for its ids and each dye's color.
 - On generated seeds, before the SVG is written: every shape ends the day where one began it, no foot swings backward, and for the whole hour before dawn the patches are exactly the oasis's pieces.
 - On the SVG of 21 seeds: planted feet are on the road's crest and shift with it, nothing fades or changes color, and the cloths all differ.
 - In Chromium's pixels, for two seeds: one repeat matches each quarter of a larger piece, and the last frame matches the first.
-- On the SVG of every number of repeats, and of the largest, longest and smallest sizes: all the paint is under one fixed cut at the piece's edges, and different pieces share no ids.
+- On the SVG of every number of repeats, and of the largest, longest and smallest sizes: all the paint is under one fixed cut at the piece's edges, and different pieces share no ids, even if only their colorways differ.
 - In Chromium's own playing of three seeds, at ten times each: every point of a still is within half a pixel.
 - In Chromium's screenshots of cut pieces: four match their parts of a larger piece, and four show whole in frames of other shapes, with nothing outside them. Five stills and moving pieces of one seed, on one page, each look as they do alone.
+- In Chromium's screenshots of a still and a moving piece, each in all five colorways on one page: every one has exactly the pixels that it has alone.
 - In Chromium's screenshots of eleven wide and tall frames, with the cloth as an image or pasted in: the whole piece shows as it does at three to two, and nothing is painted outside it. The page doesn't show between background tiles, even when it's zoomed, and three cloths on one page each look as they do alone. So does a cloth that follows a copy of itself, hidden in any of eight ways.
 
 No other browser has been tried.

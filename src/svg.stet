@@ -51,6 +51,10 @@ pub fn document(cloth: Cloth, cut: Layout, at: Time? = none, colorway: Palette? 
   out + "</g>\n</g>\n</svg>\n"
 }
 
+pub proof fn own_colorway_changes_nothing(cloth: Cloth, cut: Layout, at: Time?) {
+  claim document(cloth, cut, at, cloth.palette) == document(cloth, cut, at)
+}
+
 // Centers the block. The view box can't do that, since the trim's style needs it to start at 0.
 fn placement(cloth: Cloth, cut: Layout) -> Text {
   margin = cut.margin()
