@@ -12,7 +12,7 @@ A day lasts a minute. Every hour the indigo dunes step on, and their colors slid
     tmp/main --seed 7 --at oasis --size 297x210mm --out poster.svg
     tmp/main --seed 7 --colorway harmattan --out soft.svg
 
-Open the file in a browser. It has no script, and is about 1 MB, or up to 8 MB at 16 repeats. A viewer that doesn't animate shows the evening's pattern, unless `--at` chooses a time.
+Open the file in a browser. It has no script, and is about 1 MB, or up to about 9 MB at 16 repeats. A viewer that doesn't animate shows the evening's pattern, unless `--at` chooses a time.
 
 It can also go on a web page, as an image, as a tiled background or pasted in. In a frame of any shape the whole piece is centered, as large as fits, and the page shows around it. Two things can spoil pasted cloths in Chromium, and images have neither:
 
