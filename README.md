@@ -54,21 +54,30 @@ A still has no animation in it, so it prints and shows in any viewer. It's what 
 
 ## What's proved
 
-The proofs are about the numbers and keyframes that place things, for any seed on which the program doesn't panic. They stop there, but for the last one below. The shapes, the dyes, the order of printing, the motion between keyframes and what the SVG shows are only tested.
+The proofs are about where each part of the cloth is meant to be, and when. They hold for any seed on which the program doesn't panic. They don't cover the picture itself, so these are only tested: drawing and dyeing the parts, putting them together, the motion between keyframes, reading the command line, and what the SVG shows. So is the rule that the whole picture loops without a jump and joins at its edges.
 
-- A foot that's down doesn't slide along the sand, one that lifts lands a stride further on, and every camel always has a fore foot and a hind foot down. The caravan has as many figures as camels and ropes, and each is given the very track that shifts the road.
-- After a day, every foot is exactly one repeat further on, in the same part of its step.
-- Every row of dunes rests for the first 1.5 seconds of each hour, and is further along at the next. After a day it has moved by a whole number of its own patterns, and each of its layers repeats at that pattern's width.
-- On each hour, a row's washes are where its sand was an hour before, but for one fixed offset. The exception is from five until six, when they stand where the sand is at five. That the offset is small is only tested.
-- The patches lag in the same way from eight in the morning until three at night, and their outlines are given the sand's track. Of a row's four layers, just the second is given the washes' track. What's drawn on each layer is only tested.
-- There are as many patches as the oasis has pieces. Each is one rigid swatch that only slides and turns, and it stands still at its given place from five until six. That those places and angles make up the oasis is only tested.
-- There are five camels, and only the last in line is a calf. A glance starts no earlier than five, is complete from 0.6 seconds later until 6:21, and is over by 6:46. That it turns the calf's head, and no other, is only tested.
-- The band's spot rests on the present hour's seat for the first 1.9 seconds of each hour. That the hour's star or sun is at that seat is only tested.
-- A size is accepted for a number of repeats if the piece would be at most 16 repeats across and down, and otherwise refused. Reading it from the command line is only tested.
-- The stretch of cloth that's chosen for a piece holds the whole block in its middle, and is at least as wide and as high as the piece. Scaling and placing it in the SVG is only tested.
-- Given a figure's bounds, every impression that touches that stretch is listed for printing. Finding the bounds is only tested.
-- A figure that's frozen for a still has nothing that moves, and has the moving figure's parts, in the same order and paints. A time is counted from 21:00, and the two keyframes that are found for a minute are the ones around it, to within a millisecond. Blending them, and so where each shape is, is only tested.
-- Writing a cloth in its own colorway gives the very same SVG as naming none, at any size and time. Reading the name from the command line, and what the other colorways do, are only tested.
+**The camels**
+
+- In the plan of a camel's steps, a foot that's down doesn't slide along the sand, each step lands a stride further on, and a fore foot and a hind foot are always down. A day's steps end one repeat further on, at the same point in the stride. That the legs are drawn to this plan, with their feet on the road, is only tested.
+- The camels and their ropes shift exactly as the road does.
+- There are five camels, and only the last in line is a calf.
+- The look back starts no earlier than 5:00, is held from 5:15 until 6:21, and is over by 6:46. That it turns the calf's head, and no other, is only tested.
+
+**The dunes and their colors**
+
+- Every row of dunes rests for the first 1.5 seconds of each hour, and is further along at the next. In a day it moves by a whole number of its own patterns.
+- On each hour, the broad washes of color on the dunes are where their sand was an hour before, give or take a fixed offset. The exception is from 5:00 until 6:00, when they stand where the sand is at 5:00. That the offset is small is only tested.
+- The loose patches lag in the same way from 8:00 in the morning until 3:00 at night, while their outlines move with the sand.
+- There are as many patches as the oasis has pieces. A patch only slides and turns, and it stands still from 5:00 until 6:00. That the patches then make up the oasis is only tested.
+- The spot on the band of hours rests at that hour's place for the first 1.9 seconds of each hour. That the right star or sun is there is only tested.
+
+**The options**
+
+- A size is refused if the piece would be more than 16 repeats across or down, and otherwise accepted.
+- The stretch of cloth that's chosen for a piece has the whole block in its middle, and is large enough to fill the piece. Scaling it to fit is only tested.
+- No copy of a shape is left out if the box around it reaches that stretch. That the box holds the shape all day is only tested.
+- Stopping a shape for a still leaves nothing moving, and keeps all its parts, in the same order and colors. The still's time is counted from 21:00, and the keyframes on either side of it are found, to within a millisecond. Where the shape is between them is only tested.
+- Naming a cloth's own colorway gives the very same SVG as naming none, at any size and time. This is the one proof about the SVG's text. That the other colorways change the colors, and nothing else, is only tested.
 
 ## What's only tested
 
