@@ -22,3 +22,37 @@ None of these breaks a rule in SPEC.md, README.md or NOTES.md. The first, second
 3. **Two pasted copies of one moving file share the first one's clock.** If a page calls `pauseAnimations()` on the first, both stop. Calling it on the second does nothing. That would matter to a page with a pause button for each, and README.md doesn't warn of it.
 4. **A wrong value is ignored if its option comes again.** `--at 24:00 --at 5:30`, `--size 0x0 --size 30x20` and `--seed bad --seed 1` exit with 0. Only `--colorway` checks every value.
 5. **The hairline between pasted pieces** shows at a width of 300.5 pixels. The owner has already accepted it.
+
+## 2027-01-07, at c0d4e8b (a second look, where the first didn't)
+
+**Two bugs were found.** Both spoil a cloth that's pasted into a page with a common CSS reset, in Chromium 156. Neither touches a cloth that's used as an image.
+
+### Bugs, worst first
+
+1. **The camels walk off their legs, for a visitor who has asked for reduced motion.**
+   - **Input:** paste the output of `--seed 1` into a page after the line below, which is part of the usual reduced-motion reset. Open it with reduced motion on, as by emulating `prefers-reduced-motion: reduce`, and let it play for 20 seconds.
+
+         <style>@media (prefers-reduced-motion: reduce) { * { transition-duration: 0.01ms !important } }</style>
+
+   - **Right answer:** whole camels, as when the file plays alone. Rule 11 in NOTES.md says that a pasted piece looks as it does alone, and README.md names only two things that can spoil one. This is neither, and the page doesn't ask for any shape to change.
+   - **What it did:** the legs and ropes fall behind while the bodies go on. At the oasis, the leading camels float with no legs, and loose legs stand behind the line. After 28 seconds they're about 250 to 380 pixels behind, on a repeat 1200 wide. It happened in all five runs, at 1200x800 and 600x400, though the distance varies.
+   - **To see it:** let it play, and don't pause it. The camels are whole with reduced motion off, without the style, or in an `<img>` on the same page.
+
+2. **The cloth is bare cotton on a page whose reset uses `all: unset`.**
+   - **Input:** paste the output of `--seed 7 --size 300x200 --at oasis` into a page after the line below. It's the main rule of "The New CSS Reset", and is written to leave SVG alone.
+
+         <style>*:where(:not(html, iframe, canvas, img, svg, video, audio):not(svg *, symbol *)) { all: unset; display: revert }</style>
+
+   - **Right answer:** the oasis, by the same rule 11 and the same lines of README.md. On that very page, the file shows as an `<img>`, and two other small pasted SVGs show too, one of which uses a `<symbol>`.
+   - **What it did:** it shows a plain peach rectangle, with no dunes, camels or veins. A moving piece does the same.
+
+### What else was tried
+- **Other pages:** a still and a moving piece keep their exact pixels in a shadow root, from a template, by `innerHTML` or `DOMParser`, when moved, under a `<base>`, in vertical right-to-left text, after a copy in a closed `<details>`, and with `overflow`, `fill` or `box-sizing` set by the page. Under `* { transition: all .3s }` the camels stay whole.
+- **Real playing:** up to three repeats play when pasted, and as an image, a background and an object. With no GPU, one repeat gets about 18 frames a second and three get 8. Sixteen take 21 seconds to first show.
+- **Feet:** in Chromium, all 20 feet on four seeds, at every 20 ms of the day. None slides or sinks, and every camel always has two down.
+- **Patches:** on 2,000 random seeds and times from 8:00 to 3:00, other patches never cover half of one. I also looked at 30 random oases, and at seed 150280, where a frond hides the calf's muzzle at 5:15. At 5:30 its look back is plain.
+- **Earlier versions:** I built three, and ran 1,000 seeds through each. The one from before `--colorway` gives the same bytes. Against cfdf61c and 95564b6, only the calf's shapes differ. `stet release` and `stet build` give the same bytes on 300 pieces.
+- **Saving:** 300 runs that were sent a signal each left the old file or the whole new one. Permissions are kept. Folders, odd and 255-byte names, closed streams, a non-blocking pipe and appending through `/dev/stdout` all behave.
+- **The smallest sizes:** `1x1`, `1x1mm`, `3x2`, `7x5`, `1x10` and `24x1` show whole when enlarged.
+
+Firefox, Safari and drawing programs still haven't been tried.
