@@ -1,11 +1,15 @@
 """Takes screenshots in Chromium, on a page that's transparent wherever nothing is painted."""
+import base64
+import json
 import os
 import shutil
 import struct
 import subprocess
 import sys
 import tempfile
+import threading
 import zlib
+from contextlib import contextmanager
 from pathlib import Path
 
 # The window's size includes its toolbars, which would hide the bottom of a small page.
@@ -48,6 +52,65 @@ def screenshot(body, width, height, cloth="", zoom=1):
 
     assert len(rows[0]) >= 4 * int(width * zoom)
     return rows
+
+
+class Tab:
+    """A page that's running in real time, and is driven over the DevTools protocol."""
+
+    def __init__(self, chromium):
+        self.chromium, self.unread, self.session = chromium, b"", {}
+        target = self.call("Target.createTarget", url="about:blank")
+        self.session = self.call("Target.attachToTarget", **target, flatten=True)
+
+    def call(self, method, **params):
+        request = {"id": 1, "method": method, "params": params, **self.session}
+        self.chromium.stdin.write(json.dumps(request).encode() + b"\0")
+        self.chromium.stdin.flush()
+        while True:
+            while b"\0" not in self.unread:
+                more = self.chromium.stdout.read1()
+                assert more, f"Chromium didn't answer {method}"
+                self.unread += more
+            message, self.unread = self.unread.split(b"\0", 1)
+            reply = json.loads(message)
+            if "id" in reply:
+                assert "result" in reply, reply
+                return reply["result"]
+
+    def run(self, script):
+        """Runs the body of an async function, and returns its result."""
+        expression = f"(async () => {{ {script} }})()"
+        reply = self.call("Runtime.evaluate", expression=expression, awaitPromise=True, returnByValue=True)
+        assert "exceptionDetails" not in reply, reply
+        return reply["result"].get("value")
+
+    def screenshot(self, height):
+        return decode(base64.b64decode(self.call("Page.captureScreenshot")["data"]), height)
+
+
+@contextmanager
+def opened(body, width, height):
+    """Opens a page for a visitor who has asked for reduced motion."""
+    with tempfile.TemporaryDirectory(dir=".", ignore_cleanup_errors=True) as name:
+        page = Path(name).resolve() / "page.html"
+        page.write_text(f"<!doctype html><body style='margin:0'>{body}")
+
+        # Chromium reads requests from descriptor 3, and answers on 4. It quits when 3 is closed.
+        flags = "--headless --no-sandbox --user-data-dir=profile --hide-scrollbars --remote-debugging-pipe"
+        command = f"exec chromium {flags} 3<&0 4>&1 </dev/null >/dev/null 2>&1"
+        pipes = {"stdin": subprocess.PIPE, "stdout": subprocess.PIPE}
+        with subprocess.Popen(command, shell=True, cwd=name, **pipes) as chromium:
+            deadline = threading.Timer(300, chromium.kill)
+            deadline.daemon = True
+            deadline.start()
+            tab = Tab(chromium)
+            screen = {"width": width, "height": height, "deviceScaleFactor": 1, "mobile": False}
+            tab.call("Emulation.setDeviceMetricsOverride", **screen)
+            tab.call("Emulation.setEmulatedMedia", features=[{"name": "prefers-reduced-motion", "value": "reduce"}])
+            tab.call("Page.navigate", url=page.as_uri())
+            tab.run("if (document.readyState != 'complete') await new Promise(resolve => onload = resolve);")
+            yield tab
+        deadline.cancel()
 
 
 def decode(png, height):

@@ -1,0 +1,40 @@
+#!/usr/bin/env python3
+"""Has Chromium play a pasted cloth in real time, on a page that has a stylesheet of its own."""
+from browser import opened, skip_without_chromium
+from framed import run_all, saved
+
+CALM = "@media (prefers-reduced-motion: reduce) { * { transition-duration: 0.01ms !important } }"
+
+PLAY = """
+const pasted = document.querySelector("svg");
+const apart = document.querySelector("div").shadowRoot.querySelector("svg");
+for (const svg of [pasted, apart]) svg.setCurrentTime(start);
+for (let frames = 0; frames < 10 || pasted.getCurrentTime() < end; frames++) {
+  await new Promise(requestAnimationFrame);
+}
+"""
+
+
+def check_playing(name, text, css, size, start, end):
+    """The cloth has to match a copy that plays over it in a shadow root, out of the page's reach.
+
+    It's never paused, since that would let a part that has fallen behind catch up. The copy is
+    subtracted from it, so one screenshot has both in the same frame, and is black where they agree.
+    """
+    apart = f"<template shadowrootmode='open'>{text}</template>"
+    over = f"<div style='position: absolute; top: 0; mix-blend-mode: difference'>{apart}</div>"
+    with opened(f"<style>{css}</style>{text}{over}", *size) as tab:
+        tab.run(f"const start = {start}, end = {end}; {PLAY}")
+        rows = tab.screenshot(size[1])
+
+    unlike = sum(any(row[at:at + 3]) for row in rows for at in range(0, len(row), 4))
+    assert unlike == 0, f"{name} differs from itself in {unlike} pixels, under {css}"
+
+
+def ticket_checks():
+    yield check_playing, "calm.svg", saved("calm.svg", "--seed 1"), CALM, (1200, 800), 0, 21
+
+
+if __name__ == "__main__":
+    skip_without_chromium()
+    run_all(list(ticket_checks()))
