@@ -1,17 +1,35 @@
 #!/usr/bin/env python3
 """Has Chromium play a pasted cloth in real time, on a page that has a stylesheet of its own."""
+import random
+
 from browser import opened, skip_without_chromium
+from colorways import NAMES
 from framed import run_all, saved
 
 CALM = "@media (prefers-reduced-motion: reduce) { * { transition-duration: 0.01ms !important } }"
 
+# None of these asks for a shape to change.
+SHEETS = [
+    CALM,
+    "* { transition: all .3s }",
+    "* { transition-delay: 1s !important }",
+    """*, ::before, ::after {
+      animation-duration: 1ms !important; animation-iteration-count: 1 !important;
+      transition: all 1ms allow-discrete !important;
+    }""",
+    "@layer reset { * { transition-duration: 0.01ms !important } }",
+]
+
 PLAY = """
 const pasted = document.querySelector("svg");
 const apart = document.querySelector("div").shadowRoot.querySelector("svg");
+let transitions = 0;
+addEventListener("transitionrun", () => transitions++);
 for (const svg of [pasted, apart]) svg.setCurrentTime(start);
 for (let frames = 0; frames < 10 || pasted.getCurrentTime() < end; frames++) {
   await new Promise(requestAnimationFrame);
 }
+return transitions;
 """
 
 
@@ -24,17 +42,30 @@ def check_playing(name, text, css, size, start, end):
     apart = f"<template shadowrootmode='open'>{text}</template>"
     over = f"<div style='position: absolute; top: 0; mix-blend-mode: difference'>{apart}</div>"
     with opened(f"<style>{css}</style>{text}{over}", *size) as tab:
-        tab.run(f"const start = {start}, end = {end}; {PLAY}")
+        transitions = tab.run(f"const start = {start}, end = {end}; {PLAY}")
         rows = tab.screenshot(size[1])
 
     unlike = sum(any(row[at:at + 3]) for row in rows for at in range(0, len(row), 4))
     assert unlike == 0, f"{name} differs from itself in {unlike} pixels, under {css}"
+
+    # Even those that don't show can take three quarters of the frames.
+    assert transitions == 0, f"{name} is slowed by {transitions} transitions, under {css}"
 
 
 def ticket_checks():
     yield check_playing, "calm.svg", saved("calm.svg", "--seed 1"), CALM, (1200, 800), 0, 21
 
 
+def drawn_checks(rng):
+    """Plays a drawn piece under each stylesheet. Between them, they start all round the day."""
+    for i, css in enumerate(SHEETS):
+        size = (rng.randint(300, 600), rng.randint(200, 400))
+        arguments = f"--seed {rng.getrandbits(64)} --repeats {rng.randint(1, 2)}"
+        arguments += f" --size {size[0]}x{size[1]} --colorway {rng.choice(NAMES)}"
+        start = 60 * (i + rng.random()) / len(SHEETS)
+        yield check_playing, arguments, saved("drawn.svg", arguments), css, size, start, start + 3
+
+
 if __name__ == "__main__":
     skip_without_chromium()
-    run_all(list(ticket_checks()))
+    run_all([*ticket_checks(), *drawn_checks(random.Random(4))])
