@@ -14,8 +14,9 @@ A day lasts a minute. Every hour the indigo dunes step on, and their colors slid
 
 Open the file in a browser. It has no script, and is about 1 MB, or up to about 9 MB at 16 repeats. A viewer that doesn't animate shows the evening's pattern, unless `--at` chooses a time.
 
-It can also go on a web page, as an image, as a tiled background or pasted in. In a frame of any shape the whole piece is centered, as large as fits, and the page shows around it. Two things can spoil pasted cloths in Chromium, and images have neither:
+It can also go on a web page, as an image, as a tiled background or pasted in. In a frame of any shape the whole piece is centered, as large as fits, and the page shows around it. These things can spoil pasted cloths in Chromium, and images have none of them:
 
+- On a page whose security policy forbids inline styles, a cloth can't refuse the page's transitions. A rule such as `* { transition-duration: 0.01ms !important }`, which is common for reduced motion, then makes it stutter and leaves the camels' legs behind.
 - On a page whose security policy forbids inline styles, hiding the first of two copies of the very same file leaves the second untrimmed or blank.
 - Pasted pieces that are laid edge to edge can show a hairline, unless each fills its frame exactly, in whole pixels of the screen, which zooming changes.
 

@@ -67,6 +67,10 @@ fn placement(cloth: Cloth, cut: Layout) -> Text {
   }
 }
 
+// A page's rule such as `* { transition-duration: 1ms }` would start a transition at each frame of
+// an animation, which then lags and stutters. `initial` costs Chromium less per frame than `none`.
+const no_transitions = "style='transition:initial!important'"
+
 fn element(figure: Figure, palette: Palette) -> Text {
   match figure {
     :mark(lines, paint) => "<path {attributes(paint, palette)} d='{lines.map(path).join("")}'/>"
@@ -80,7 +84,7 @@ fn element(figure: Figure, palette: Palette) -> Text {
     :bending(track, paint) => {
       shapes = track.values().map(path)
       animation = "<animate attributeName='d' {timing(track)} values='{shapes.join(";")}'/>"
-      "<path {attributes(paint, palette)} d='{shapes[0]}'>{animation}</path>"
+      "<path {attributes(paint, palette)} d='{shapes[0]}' {no_transitions}>{animation}</path>"
     }
   }
 }
@@ -102,8 +106,8 @@ fn stroke(color: Str, width: F64) -> Text {
 fn moving<T: Copy>(kind: Str, track: Track<T>, content: Str, show: fn(T) -> Text) -> Text {
   values = track.values().map(value => show(value))
   animation = "type='{kind}' {timing(track)} values='{values.join(";")}'"
-  "<g transform='{kind}({values[0]})'><animateTransform attributeName='transform' {animation}/>\n"
-    + "{content}</g>"
+  "<g transform='{kind}({values[0]})' {no_transitions}>"
+    + "<animateTransform attributeName='transform' {animation}/>\n{content}</g>"
 }
 
 fn timing<T>(track: Track<T>) -> Text {

@@ -133,11 +133,11 @@ pub data Ink { color: Color, width: F64? = none, pitch: F64? = none }
 
 fn read_ink(tag: Tag) -> Ink {
   if tag.text("fill") != "none" {
-    tag.confirm("path", "fill d")
+    tag.confirm("path", "fill d style")
     return Ink { color: Color(tag.text("fill")[1..]) }
   }
 
-  tag.confirm("path", "fill stroke stroke-width stroke-dasharray d")
+  tag.confirm("path", "fill stroke stroke-width stroke-dasharray d style")
   pitch = tag.attributes.get("stroke-dasharray").map(dashes => {
     [dash, gap] = numbers(dashes) else panic("{dashes} isn't a row of dots")
     expect dash == 0 and gap > 0
@@ -175,6 +175,11 @@ type Node =
   | moving(Transform, Animation, Node)
 
 fn read_node(tag: Tag) -> Node {
+  // Whatever is animated has to refuse a page's transitions, and nothing else has a style.
+  is_animated = tag.children.any(child => child.name.starts_with("animate"))
+  expect (tag.attributes.get("style") else "")
+    == if is_animated { "transition:initial!important" } else { "" }
+
   if tag.name == "path" {
     lines = read_lines(tag.text("d"))
     if tag.children.is_empty() { return :path(lines, read_ink(tag)) }
@@ -185,7 +190,7 @@ fn read_node(tag: Tag) -> Node {
     return :bent(animation, read_ink(tag))
   }
 
-  tag.confirm("g", "id transform")
+  tag.confirm("g", "id transform style")
   steps = (tag.attributes.get("transform") else "").split(')')
     .filter(step => step != "")
     .map(step => {
@@ -337,7 +342,7 @@ pub fn without_colors(text: Str) -> Text {
 test "an animation is read as a browser plays it" {
   tag = read_tags(
     """
-      <g transform='translate(0 0)'>
+      <g transform='translate(0 0)' style='transition:initial!important'>
       <animateTransform attributeName='transform' type='translate' dur='60s' repeatCount='indefinite'
        calcMode='spline' keyTimes='0;0.5;1' keySplines='0 0 1 1;.25 .1 .25 1' values='0 0;100 0;100 100'/>
       <g transform='translate(10 0) rotate(90.0)'><path fill='#ff8000' d='M0 0l20 0'/></g></g>

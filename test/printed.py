@@ -25,7 +25,10 @@ def points(path):
 def check_nothing_fades(text):
     assert not re.search(rb"opacity|visibility|display|<set|<mask|<script|<style", text)
     # The only cut is the one at the edges, and check_trimmed says that it hides none of the piece.
-    assert text.count(b"<clipPath") == text.count(b"clip-path=") == text.count(b"style=") == 1
+    assert text.count(b"<clipPath") == text.count(b"clip-path=") == 1
+    styles = re.findall(rb"style='([^']*)'", text)
+    assert styles[0] == b"clip-path:inset(0) view-box" and len(styles) == text.count(b"style=")
+    assert set(styles[1:]) == {b"transition:initial!important"}
     animations = [e for e in ET.fromstring(text).iter() if "attributeName" in e.attrib]
     assert {e.get("attributeName") for e in animations} == {"transform", "d"}
     assert {(e.get("dur"), e.get("repeatCount")) for e in animations} == {("60s", "indefinite")}
@@ -115,7 +118,7 @@ for name in ["market", "kola", "lagoon", "hibiscus", "harmattan"]:
 check_ids(cloths + yardage + orders + dyed + [cloth("--at", "21:00"), cloth("--size", "1200x800mm")])
 
 # The optimized program has to keep its cloths too. src/main.tests says when a sum may change.
-assert zlib.crc32(b"".join(cloths + yardage)) == 0xd9cf66a8, "a seed's cloth has changed"
+assert zlib.crc32(b"".join(cloths + yardage)) == 0xbe2fab13, "a seed's cloth has changed"
 
 assert len({text.split(b"</title>")[1] for text in cloths}) == len(cloths)
 assert cloth("--seed", "3", "--out", "saved.svg") == b""
