@@ -5,6 +5,7 @@ import random
 from browser import opened, skip_without_chromium
 from colorways import NAMES
 from framed import run_all, saved
+from resets import RESET
 
 CALM = "@media (prefers-reduced-motion: reduce) { * { transition-duration: 0.01ms !important } }"
 
@@ -54,6 +55,8 @@ def check_playing(name, text, css, size, start, end):
 
 def ticket_checks():
     yield check_playing, "calm.svg", saved("calm.svg", "--seed 1"), CALM, (1200, 800), 0, 21
+    both = saved("both.svg", "--seed 8 --colorway kola --size 900x400 --repeats 2")
+    yield check_playing, "both.svg", both, CALM + RESET, (900, 400), 15, 21
 
 
 def drawn_checks(rng):
