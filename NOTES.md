@@ -14,7 +14,7 @@ None.
 8. A frame of any shape shows the whole piece, undistorted, centered and as large as fits, and nothing is painted outside its four edges. That holds as an image and when pasted into a page, so pasted pieces don't overlap.
 9. The block that `--repeats` asks for is centered in the piece, undistorted and as large as fits. A piece is at most 16 repeats across and 16 down.
 10. A still has no animation, and is the moving cloth at that moment, with nothing added, dropped or moved. Every point is within half a pixel of where a browser shows it, on a repeat 1200 wide.
-11. Stills and moving pieces, of any seeds, times, sizes and colorways, can be pasted into one page, and each looks and moves as it does alone. A page's transitions don't change that, and a cloth plays on under reduced motion. README.md gives the limits.
+11. Stills and moving pieces, of any seeds, times, sizes and colorways, can be pasted into one page, and each looks and moves as it does alone. A page's transitions don't change that, nor does a CSS reset that spares SVG, and a cloth plays on under reduced motion. README.md gives the limits.
 12. A colorway changes only the colors. Every dye becomes the named colorway's, including the bare cotton and the veins. Every shape is the seed's own, and is in the same place at every moment.
 
 ## Other rules

@@ -18,6 +18,7 @@ It can also go on a web page, as an image, as a tiled background or pasted in. I
 
 - On a page whose security policy forbids inline styles, a cloth can't refuse the page's transitions. A rule such as `* { transition-duration: 0.01ms !important }`, which is common for reduced motion, then makes it stutter and leaves the camels' legs behind.
 - On a page whose security policy forbids inline styles, hiding the first of two copies of the very same file leaves the second untrimmed or blank.
+- A reset such as `all: unset` leaves bare cotton, unless it spares both `svg *` and `symbol *`, as "The New CSS Reset" does. Any other rule that restyles the cloth's shapes is also the page's own business.
 - Pasted pieces that are laid edge to edge can show a hairline, unless each fills its frame exactly, in whole pixels of the screen, which zooming changes.
 
 | Option | Meaning |

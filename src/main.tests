@@ -194,10 +194,10 @@ test "the seed is 1 unless another is given" with scenarios {
 test "a command prints what it always has" with scenarios {
   with_tool(() => {
     for (arguments, sum) in [
-      ("", 0xbb3ad0cd),
-      ("--seed 7", 0xc573e6b0),
-      ("--seed 8 --repeats 2", 0x3dedab34),
-      ("--seed 18446744073709551615 --repeats 16", 0x49e90209),
+      ("", 0xba22b2d4),
+      ("--seed 7", 0xc5d1e9dc),
+      ("--seed 8 --repeats 2", 0x38a76988),
+      ("--seed 18446744073709551615 --repeats 16", 0x40fb72b4),
     ] {
       expect crc.crc32(0, run_command(arguments).stdout) == sum
     }
@@ -211,7 +211,7 @@ test "the first hundred seeds give the cloths that they always have" {
     sum = crc.crc32(sum, svg.document(Cloth(u64(seed)), viewer.cut_for(1)))
   }
 
-  expect sum == 0x1339ea96
+  expect sum == 0xffb5077e
 }
 
 // This sum is of the picture and not the markup, so it outlasts a change in how the calf turns. It

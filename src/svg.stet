@@ -39,10 +39,13 @@ pub fn document(cloth: Cloth, cut: Layout, at: Time? = none, colorway: Palette? 
 
     """
 
+  // A page's selectors see no <svg> around what a <use> shows, so a reset that spares SVG goes by
+  // the <symbol>. That mustn't clip its stamp, and its style keeps the page's rules off it.
+  neutral = "overflow='visible' style='all:unset!important'"
   for i, stamp in cloth.stamps {
     id = "{piece}s{i}"
     drawn = if at is some(time) { stamp.figure.frozen(time.into_loop()) } else { stamp.figure }
-    out.add("<defs><g id='{id}'>{element(drawn, palette)}</g></defs>\n")
+    out.add("<defs><symbol id='{id}' {neutral}>{element(drawn, palette)}</symbol></defs>\n")
     for (x, y) in stamp.offsets(cut.window()) {
       out.add("<use href='#{id}' x='{x * tenths}' y='{y * tenths}'/>\n")
     }

@@ -190,7 +190,7 @@ fn read_node(tag: Tag) -> Node {
     return :bent(animation, read_ink(tag))
   }
 
-  tag.confirm("g", "id transform style")
+  tag.confirm("g", "transform style")
   steps = (tag.attributes.get("transform") else "").split(')')
     .filter(step => step != "")
     .map(step => {
@@ -285,8 +285,11 @@ pub fn Print.read(text: Str) -> Print {
   for tag in pattern.children {
     if tag.name == "defs" {
       [figure] = tag.children else panic("a block has one figure")
+      figure.confirm("symbol", "id overflow style")
+      expect figure.text("overflow") == "visible"
+      expect figure.text("style") == "all:unset!important"
       id = "#{figure.text("id")}"
-      blocks.push(Block { node: read_node(figure), offsets: [] })
+      blocks.push(Block { node: :group(figure.children.map(read_node)), offsets: [] })
     } else {
       tag.confirm("use", "href x y")
       expect tag.text("href") == id and tag.children.is_empty()

@@ -28,7 +28,7 @@ def check_nothing_fades(text):
     assert text.count(b"<clipPath") == text.count(b"clip-path=") == 1
     styles = re.findall(rb"style='([^']*)'", text)
     assert styles[0] == b"clip-path:inset(0) view-box" and len(styles) == text.count(b"style=")
-    assert set(styles[1:]) == {b"transition:initial!important"}
+    assert set(styles[1:]) == {b"all:unset!important", b"transition:initial!important"}
     animations = [e for e in ET.fromstring(text).iter() if "attributeName" in e.attrib]
     assert {e.get("attributeName") for e in animations} == {"transform", "d"}
     assert {(e.get("dur"), e.get("repeatCount")) for e in animations} == {("60s", "indefinite")}
@@ -60,7 +60,7 @@ def check_trimmed(text, size=(1200, 800), unit=""):
 
 
 def check_feet(text):
-    moving = ET.fromstring(text).findall(f".//{SVG}defs/{SVG}g/{SVG}g")
+    moving = ET.fromstring(text).findall(f".//{SVG}defs/{SVG}symbol/{SVG}g")
     camels = [g for g in moving if len(g.findall(f"{SVG}path/{SVG}animate")) == 4]
     assert len(camels) == 5
     for camel in camels:
@@ -118,7 +118,7 @@ for name in ["market", "kola", "lagoon", "hibiscus", "harmattan"]:
 check_ids(cloths + yardage + orders + dyed + [cloth("--at", "21:00"), cloth("--size", "1200x800mm")])
 
 # The optimized program has to keep its cloths too. src/main.tests says when a sum may change.
-assert zlib.crc32(b"".join(cloths + yardage)) == 0xbe2fab13, "a seed's cloth has changed"
+assert zlib.crc32(b"".join(cloths + yardage)) == 0x15804876, "a seed's cloth has changed"
 
 assert len({text.split(b"</title>")[1] for text in cloths}) == len(cloths)
 assert cloth("--seed", "3", "--out", "saved.svg") == b""
