@@ -16,7 +16,7 @@ Open the file in a browser. It has no script, and is about 1 MB, or up to about 
 
 It can also go on a web page, as an image, as a tiled background or pasted in. In a frame of any shape the whole piece is centered, as large as fits, and the page shows around it. These things can spoil pasted cloths in Chromium, and images have none of them:
 
-- On a page whose security policy forbids inline styles, a cloth can't refuse the page's transitions. A rule such as `* { transition-duration: 0.01ms !important }`, which is common for reduced motion, then makes it stutter and leaves the camels' legs behind.
+- A cloth uses inline styles to refuse a page's transitions, such as `* { transition-duration: 0.01ms !important }`, which is common for reduced motion. If the page's security policy forbids inline styles, such a rule can cost the cloth up to half its frames. Chromium still keeps the camels whole there, but another browser may not.
 - On a page whose security policy forbids inline styles, hiding the first of two copies of the very same file leaves the second untrimmed or blank.
 - A reset such as `all: unset` leaves bare cotton, unless it spares both `svg *` and `symbol *`, as "The New CSS Reset" does. Any other rule that restyles the cloth's shapes is also the page's own business.
 - Pasted pieces that are laid edge to edge can show a hairline, unless each fills its frame exactly, in whole pixels of the screen, which zooming changes.

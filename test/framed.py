@@ -12,6 +12,10 @@ from browser import differences, held_at, screenshot, skip_without_chromium
 # The page shows this much around a frame, and it has to stay bare too.
 BORDER = 10
 
+# Forbids inline styles in the rest of the page.
+POLICY = "<meta http-equiv='Content-Security-Policy' content=\"style-src-attr 'none'\">"
+STRICT = f"<script>document.head.innerHTML = `{POLICY}`</script>"
+
 
 def saved(name, arguments):
     command = [os.environ["PROGRAM"], *arguments.split(), "--out", name]
@@ -37,8 +41,7 @@ def pasted_with_overflow(text, style):
 
 def pasted_without_styles(text, style):
     """The page forbids the cloth's own style, which leaves the trimming to its clipPath."""
-    policy = "<meta http-equiv='Content-Security-Policy' content=\"style-src-attr 'none'\">"
-    return f"<script>document.head.innerHTML = `{policy}`</script>" + pasted(text, style)
+    return STRICT + pasted(text, style)
 
 
 def check_frame(name, text, show, frame, cloth):

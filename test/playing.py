@@ -4,7 +4,7 @@ import random
 
 from browser import opened, skip_without_chromium
 from colorways import NAMES
-from framed import run_all, saved
+from framed import STRICT, run_all, saved
 from resets import RESET
 
 CALM = "@media (prefers-reduced-motion: reduce) { * { transition-duration: 0.01ms !important } }"
@@ -34,29 +34,31 @@ return transitions;
 """
 
 
-def check_playing(name, text, css, size, start, end):
+def check_playing(name, text, css, size, start, end, is_strict=False):
     """The cloth has to match a copy that plays over it in a shadow root, out of the page's reach.
 
     It's never paused, since that would let a part that has fallen behind catch up. The copy is
     subtracted from it, so one screenshot has both in the same frame, and is black where they agree.
     """
-    apart = f"<template shadowrootmode='open'>{text}</template>"
-    over = f"<div style='position: absolute; top: 0; mix-blend-mode: difference'>{apart}</div>"
-    with opened(f"<style>{css}</style>{text}{over}", *size) as tab:
+    over = "div { position: absolute; top: 0; mix-blend-mode: difference }"
+    apart = f"<div><template shadowrootmode='open'>{text}</template></div>"
+    with opened(f"{STRICT if is_strict else ''}<style>{css}{over}</style>{text}{apart}", *size) as tab:
         transitions = tab.run(f"const start = {start}, end = {end}; {PLAY}")
         rows = tab.screenshot(size[1])
 
     unlike = sum(any(row[at:at + 3]) for row in rows for at in range(0, len(row), 4))
     assert unlike == 0, f"{name} differs from itself in {unlike} pixels, under {css}"
 
-    # Even those that don't show can take three quarters of the frames.
-    assert transitions == 0, f"{name} is slowed by {transitions} transitions, under {css}"
+    # Even those that don't show can take three quarters of the frames. A strict page does
+    # start them, but only in the <defs>, since Chromium still styles what a <use> shows.
+    assert (transitions > 0) == is_strict, f"{name} starts {transitions} transitions, under {css}"
 
 
 def ticket_checks():
     yield check_playing, "calm.svg", saved("calm.svg", "--seed 1"), CALM, (1200, 800), 0, 21
     both = saved("both.svg", "--seed 8 --colorway kola --size 900x400 --repeats 2")
     yield check_playing, "both.svg", both, CALM + RESET, (900, 400), 15, 21
+    yield check_playing, "both.svg on a strict page", both, CALM + RESET, (900, 400), 15, 21, True
 
 
 def drawn_checks(rng):
