@@ -51,6 +51,24 @@ test "refuses a wrong value by its option's name, and touches no file" with scen
   })
 }
 
+test "refuses an option that's given twice, by its name, and touches no file" with scenarios {
+  with_tool(() => {
+    for (arguments, option) in [
+      ("--at 24:00 --at 5:30", "--at"),
+      ("--seed bad --seed 1", "--seed"),
+      ("-s 7 --seed 7", "--seed"),
+      ("--size 300x200 --size 600x400", "--size"),
+      ("--colorway kola --colorway lagoon", "--colorway"),
+      ("--out a.svg --out b.svg", "--out"),
+    ] {
+      refused = run_command(arguments)
+      expect refused.exit_code == 2 and refused.stdout == "" and refused.stderr.contains(option)
+    }
+
+    expect read_file("a.svg") is none and read_file("b.svg") is none
+  })
+}
+
 fn saved(arguments: Str) -> Text {
   expect run_command("{arguments} --out piece.svg") == CommandResult {}
   read_file("piece.svg") else panic("nothing was saved")
@@ -120,12 +138,6 @@ test "naming a seed's own colorway changes nothing" with scenarios {
     for (name, seed) in colorways {
       expect saved("--seed {seed} --colorway {name}") == saved("--seed {seed}")
     }
-  })
-}
-
-test "of two colorways, the last is used" with scenarios {
-  with_tool(() => {
-    expect saved("--colorway lagoon --colorway kola") == saved("--colorway kola")
   })
 }
 
