@@ -16,6 +16,7 @@ None.
 10. A still has no animation, and is the moving cloth at that moment, with nothing added, dropped or moved. Every point is within half a pixel of where a browser shows it, on a repeat 1200 wide.
 11. Stills and moving pieces, of any seeds, times, sizes and colorways, can be pasted into one page, and each looks and moves as it does alone. A page's transitions don't change that, nor does a CSS reset that spares SVG, and a cloth plays on under reduced motion. README.md gives the limits.
 12. A colorway changes only the colors. Every dye becomes the named colorway's, including the bare cotton and the veins. Every shape is the seed's own, and is in the same place at every moment.
+13. No value on the command line is silently ignored. Each option that takes a value may be given once. A second use, in either spelling and even with the same value, exits with 2, prints nothing and touches no file. Standard error names the option, unless something else is wrong too.
 
 ## Other rules
 - The patches start to gather at three, and are home again by eight.
@@ -28,5 +29,5 @@ None.
 - Copies of one piece can be pasted into one page, and hiding one doesn't affect the others, unless the page forbids inline styles.
 - A size is written in digits, with a small `x` and no spaces. `mm` comes once, at the end, and there's no other unit.
 - Naming a seed's own colorway gives the very same file as leaving the option out.
-- If `--colorway` is given more than once, the last name is used, but each has to be one of the five.
+- `--help` prints the help at once, so an option that's repeated after it isn't refused.
 - `--out` replaces a file that's already there.

@@ -30,7 +30,7 @@ It can also go on a web page, as an image, as a tiled background or pasted in. I
 | `--at TIME` | Make a still of that time on the cloth's clock: H:MM or HH:MM, from 0:00 to 23:59, or `oasis`, which means 5:30. |
 | `-o`, `--out FILE` | Save to a file instead of printing. |
 
-It exits with 2 for a wrong command line, and with 1 if it can't save.
+Each option may be given once. It exits with 2 for a wrong command line, which includes a second use of an option, and with 1 if it can't save.
 
 ### Colorways
 

@@ -12,8 +12,8 @@ import ./yardage
 data Options {
   // which cloth to make
   seed: u64 = 1,
-  // use the last colorway named, instead of the seed's own
-  colorway: List<Palette>,
+  // use this colorway instead of the seed's own
+  colorway: Palette?,
   // center a block of N by N repeats, as large as fits
   repeats: yardage.Repeats = 1,
   // W by H pixels, or millimeters as WxHmm: each 1 to 20000, and 16 repeats at most
@@ -48,12 +48,12 @@ fn with_colorways_listed(take e: cli.Error) -> cli.Error {
 }
 
 fn main() -> u8 {
-  options = cli.read<Options>("dunes") catch e { return cli.report(with_colorways_listed(e)) }
-  cut = Layout.of(options.size, options.repeats) else return cli.report(too_long())
+  options = cli.read<Options>("dunes", reject_repeats: true) catch e {
+    return cli.report(with_colorways_listed(e))
+  }
 
-  // The option is a list so that a wrong name is refused even when a good one follows it.
-  colorway = options.colorway.last()
-  picture = svg.document(Cloth(options.seed), cut, options.at, colorway)
+  cut = Layout.of(options.size, options.repeats) else return cli.report(too_long())
+  picture = svg.document(Cloth(options.seed), cut, options.at, options.colorway)
   io.save_or_print(options.out?.path(), add => add(picture)) catch e {
     return io.report(1, "dunes: {e}")
   }

@@ -59,13 +59,49 @@ test "refuses an option that's given twice, by its name, and touches no file" wi
       ("-s 7 --seed 7", "--seed"),
       ("--size 300x200 --size 600x400", "--size"),
       ("--colorway kola --colorway lagoon", "--colorway"),
+      ("--colorway sunset --colorway kola", "--colorway"),
+      ("--colorway kola --colorway sunset", "--colorway"),
       ("--out a.svg --out b.svg", "--out"),
     ] {
-      refused = run_command(arguments)
-      expect refused.exit_code == 2 and refused.stdout == "" and refused.stderr.contains(option)
+      expect run_command(arguments) == given_twice(option)
     }
 
     expect read_file("a.svg") is none and read_file("b.svg") is none
+  })
+}
+
+fn given_twice(option: Str) -> CommandResult {
+  CommandResult { exit_code: 2, stderr: "dunes: {option} was given twice (see --help)\n" }
+}
+
+// Each option that takes a value, with its letter if it has one, and a value that it accepts.
+const valued = [
+  ("--seed", "s", "7"),
+  ("--colorway", "", "kola"),
+  ("--repeats", "r", "2"),
+  ("--size", "", "300x200"),
+  ("--at", "", "oasis"),
+  ("--out", "o", "kept.svg"),
+]
+
+test "no option can be given twice, in any two spellings, even with the same value" with scenarios {
+  with_tool(() => {
+    write_file("kept.svg", "as it was")
+    expect run_command("--help").stdout.lines().count(line => line.contains(" --"))
+      == valued.size + 1
+    for (option, letter, value) in valued {
+      var spellings: List<Text> = ["{option} {value}", "{option}={value}"]
+      if letter != "" { spellings += ["-{letter} {value}", "-{letter}{value}"] }
+      other = if option == "--out" { "--seed 7" } else { "--out kept.svg" }
+      for first in spellings {
+        for second in spellings {
+          expect run_command("{first} {second}") == given_twice(option)
+          expect run_command("{first} {other} {second}") == given_twice(option)
+        }
+      }
+    }
+
+    expect read_file("kept.svg") == "as it was"
   })
 }
 
@@ -154,8 +190,6 @@ test "refuses any other colorway, lists the five and touches no file" with scena
       "2",
       "-kola",
       "",
-      "sunset --colorway kola",
-      "kola --colorway sunset",
     ] {
       for out in ["", "--out kept.svg", "--out new.svg"] {
         expect run_command("{out} --colorway {value}") == CommandResult {
@@ -170,10 +204,11 @@ test "refuses any other colorway, lists the five and touches no file" with scena
   })
 }
 
-test "the help lists the colorways" with scenarios {
+test "the help lists the colorways, and doesn't offer to take several" with scenarios {
   with_tool(() => {
     help = run_command("--help").stdout
     expect help.contains("--colorway NAME") and colorways.all(((name, _)) => help.contains(name))
+    expect not help.contains("repeated") and not help.contains("last")
   })
 }
 
