@@ -26,7 +26,7 @@ None.
 - The oasis keeps still while the sand takes its step just before six, which can leave it a little above the road until it comes apart.
 - The veins belong to the cloth, and don't move with the dunes.
 - The calf looks back by swinging its muzzle up and over, so halfway through a turn it points at the sky.
-- Copies of one piece can be pasted into one page, and hiding one doesn't affect the others, unless the page forbids inline styles.
+- Copies of one piece can be pasted into one page, and hiding one doesn't affect the others, unless the page forbids inline styles. They share the first one's clock.
 - A size is written in digits, with a small `x` and no spaces. `mm` comes once, at the end, and there's no other unit.
 - Naming a seed's own colorway gives the very same file as leaving the option out.
 - `--help` prints the help at once, so an option that's repeated after it isn't refused.

@@ -18,6 +18,7 @@ It can also go on a web page, as an image, as a tiled background or pasted in. I
 
 - A cloth uses inline styles to refuse a page's transitions, such as `* { transition-duration: 0.01ms !important }`, which is common for reduced motion. If the page's security policy forbids inline styles, such a rule can cost the cloth up to half its frames. Chromium still keeps the camels whole there, but another browser may not.
 - On a page whose security policy forbids inline styles, hiding the first of two copies of the very same file leaves the second untrimmed or blank.
+- Two copies of one moving file share the first one's clock, so `pauseAnimations()` on the first stops both, and on the second does nothing. To give a copy its own clock, give it its own ids, which all begin with `dunes`: paste the output of `sed s/dunes/twin/g cloth.svg`, with another word for each further copy.
 - A reset such as `all: unset` leaves bare cotton, unless it spares both `svg *` and `symbol *`, as "The New CSS Reset" does. Any other rule that restyles the cloth's shapes is also the page's own business.
 - Pasted pieces that are laid edge to edge can show a hairline, unless each fills its frame exactly, in whole pixels of the screen, which zooming changes.
 

@@ -1,8 +1,8 @@
 #!/usr/bin/env python3
-"""Has Chromium show a page that holds the same cloth twice, with the first copy hidden."""
+"""Has Chromium show a page that holds the same cloth twice, with one copy hidden or paused."""
 import random
 
-from browser import differences, held_at, screenshot, skip_without_chromium
+from browser import differences, held_at, opened, screenshot, skip_without_chromium
 from framed import BORDER, pasted, placed, run_all, saved
 
 
@@ -12,6 +12,35 @@ def check_twin(name, text, hiding):
     page = (480 + 2 * BORDER, 120 + 2 * BORDER)
     unlike = differences(screenshot(hiding.format(text) + alone, *page), screenshot(alone, *page))
     assert unlike == 0, f"{name} after a copy in {hiding} differs from itself in {unlike} channels"
+
+
+PAUSE = """
+const copies = [...document.querySelectorAll("svg")];
+const places = svg => [...svg.querySelectorAll("use")].map(use => use.getBBox().x).join();
+const wait = async () => { for (let i = 0; i < 10; i++) await new Promise(requestAnimationFrame); };
+copies[paused].pauseAnimations();
+await wait();
+const before = copies.map(places);
+await wait();
+return copies.map((svg, i) => places(svg) != before[i]);
+"""
+
+
+def check_pause(first, second, paused, expected):
+    """`expected` says whether each copy still moves, once one of them is paused."""
+    with opened(first + second, 300, 420) as tab:
+        moving = tab.run(f"const paused = {paused}; {PAUSE}")
+    assert moving == expected, f"with copy {paused + 1} paused, {moving} move and not {expected}"
+
+
+def pause_checks():
+    """README.md says that copies share the first one's clock, unless the second is renamed."""
+    text = saved("twin.svg", "--seed 1 --size 300x200")
+    renamed = text.replace("dunes", "twin")
+    yield check_pause, text, text, 0, [False, False]
+    yield check_pause, text, text, 1, [True, True]
+    yield check_pause, text, renamed, 0, [False, True]
+    yield check_pause, text, renamed, 1, [True, False]
 
 
 def twin_checks(rng):
@@ -34,4 +63,4 @@ def twin_checks(rng):
 
 if __name__ == "__main__":
     skip_without_chromium()
-    run_all(list(twin_checks(random.Random(2))))
+    run_all([*twin_checks(random.Random(2)), *pause_checks()])
