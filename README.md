@@ -55,6 +55,8 @@ A piece that's a whole number of repeats across joins itself side to side, and o
 
 A still has no animation in it, so it prints and shows in any viewer. It's what a browser shows of the moving piece at that time, even in mid-step. The loop opens at 21:00, and each minute of the clock takes 1/24 of a second, so `oasis` is 21.25 seconds in. Stills and moving pieces, at any times and sizes and in any colorways, can be pasted into one page.
 
+The oasis keeps still while the road takes its step, from 5:44. So a still from then until the oasis comes apart can show the well or a corner of the house a few pixels above the road, as `--seed 1261 --at 6:00` does. `oasis` is 5:30, which is before that step.
+
 ## What's proved
 
 The proofs are about where each part of the cloth is meant to be, and when. They hold for any seed on which the program doesn't panic. They don't cover the picture itself, so these are only tested: drawing and dyeing the parts, putting them together, the motion between keyframes, reading the command line, and what the SVG shows. So is the rule that the whole picture loops without a jump and joins at its edges.
