@@ -101,7 +101,8 @@ The tests have a viewer of their own, which reads the SVG back, plays it to any 
 
 The other tests show these:
 
-- The first hundred seeds, the largest one and every number of repeats still print what they did when the calf's turn was mended, by checksum. On three seeds, at seven moments outside its turns, every shape is where it was before that.
+- What the first hundred seeds, the largest one and every number of repeats print is pinned by checksum. On three seeds, at seven moments outside the calf's turns, every shape is where it always has been.
+- Every option that takes a value is refused if it's given twice, in any two spellings, and no file is touched.
 - On two seeds, at every 5 ms of its turns, the calf's head moves without a jump, and keeps its eye, its mouth and over nine tenths of its area.
 - In every colorway, each dye looks like its name. `market`, `kola`, `lagoon`, `hibiscus` and `harmattan` give the colors of seeds 2, 4, 23, 7 and 8.
 - On generated seeds, sizes and times, a colorway's SVG is the seed's own, byte for byte, but for its ids and each dye's color.
@@ -113,6 +114,9 @@ The other tests show these:
 - In Chromium's screenshots of cut pieces: four match their parts of a larger piece, and four show whole in frames of other shapes, with nothing outside them. Five stills and moving pieces of one seed, on one page, each look as they do alone.
 - In Chromium's screenshots of a still and a moving piece, each in all five colorways on one page: every one has exactly the pixels that it has alone.
 - In Chromium's screenshots of eleven wide and tall frames, with the cloth as an image or pasted in: the whole piece shows as it does at three to two, and nothing is painted outside it. The page doesn't show between background tiles, even when it's zoomed, and three cloths on one page each look as they do alone. So does a cloth that follows a copy of itself, hidden in any of eight ways.
+- In Chromium's playing of pasted pieces, unpaused and under reduced motion: on pages with five kinds of transition, each has exactly the pixels of a copy that the page can't reach, and starts no transition. One also keeps its pixels on a page with both a transition and a reset, whether or not that forbids inline styles.
+- In Chromium's screenshots of stills and moving pieces, under six resets and common stylesheets: each has exactly the pixels that it has alone.
+- In Chromium, a pasted copy whose ids are renamed can be paused apart from the first.
 
 No other browser has been tried.
 
