@@ -4,6 +4,8 @@ Makes an endlessly looping wax-print cloth, as an animated SVG of any size, or a
 
 A day lasts a minute. Every hour the indigo dunes step on, and their colors slide after them, an hour late. A caravan plods behind. Twenty seconds in, the hour before dawn, every patch has left its medallion: the flowers are palms, the wheels are a house and a well, and the suns are a dome and the light in a doorway. Only the smallest camel looks back. Then the sand moves on.
 
+The patches start to gather at three, and are home again by eight. All of them go into the oasis, while the broad washes of color stay on the dunes' faces. A band along the top of each repeat has a star or a sun for each hour, and a rose spot marks the present one.
+
 ## Running it
 
     stet build
