@@ -1,9 +1,8 @@
-import crc
 import server/scenarios { CommandResult, read_file, run_command, write_file }
 import ./geometry { point }
 import ./viewer { Print }
 
-fn with_tool(scene: fn()) { scenarios.run(main, autostart: false, scene) }
+pub fn with_tool(scene: fn()) { scenarios.run(main, autostart: false, scene) }
 
 test "prints a cloth, or saves the same one" with scenarios {
   with_tool(() => {
@@ -105,7 +104,7 @@ test "no option can be given twice, in any two spellings, even with the same val
   })
 }
 
-fn saved(arguments: Str) -> Text {
+pub fn saved(arguments: Str) -> Text {
   expect run_command("{arguments} --out piece.svg") == CommandResult {}
   read_file("piece.svg") else panic("nothing was saved")
 }
@@ -233,50 +232,4 @@ test "the seed is 1 unless another is given" with scenarios {
     expect run_command("") == run_command("-s 1")
     expect run_command("-s 18446744073709551615").stdout.contains("no. 18446744073709551615<")
   })
-}
-
-// People keep a seed in place of its cloth, so these sums must not follow the code. Even drawing
-// two random numbers in another order gives every seed a new cloth. Change a sum only if the markup
-// has changed and the picture hasn't, or if the owner has asked for other cloths.
-test "a command prints what it always has" with scenarios {
-  with_tool(() => {
-    for (arguments, sum) in [
-      ("", 0xba22b2d4),
-      ("--seed 7", 0xc5d1e9dc),
-      ("--seed 8 --repeats 2", 0x38a76988),
-      ("--seed 18446744073709551615 --repeats 16", 0x40fb72b4),
-    ] {
-      expect crc.crc32(0, run_command(arguments).stdout) == sum
-    }
-  })
-}
-
-test "the first hundred seeds give the cloths that they always have" {
-  set_time_limit(120s)
-  var sum: u32 = 0
-  for seed in 0..100 {
-    sum = crc.crc32(sum, svg.document(Cloth(u64(seed)), viewer.cut_for(1)))
-  }
-
-  expect sum == 0xffb5077e
-}
-
-// This sum is of the picture and not the markup, so it outlasts a change in how the calf turns. It
-// takes each shape's points as a set, on either side of each turn and while the calf looks back.
-test "outside the calf's turns, every shape is where it always has been" {
-  set_time_limit(120s)
-  var sum: u32 = 0
-  for seed in [1, 7, 8] {
-    for block in Print(u64(seed)).blocks {
-      for ms in [0, 19_999, 20_625, 21_250, 23_375, 24_417, 44_375] {
-        for shape in block.shapes(ms) {
-          var points = shape.points.map(at => "{at.x.to_fixed(3)} {at.y.to_fixed(3)}").sorted()
-          points.dedup()
-          sum = crc.crc32(sum, "{shape.ink.color} {shape.ink.width else 0} {points}")
-        }
-      }
-    }
-  }
-
-  expect sum == 0x7dc56b11
 }

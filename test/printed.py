@@ -117,7 +117,7 @@ for name in ["market", "kola", "lagoon", "hibiscus", "harmattan"]:
 
 check_ids(cloths + yardage + orders + dyed + [cloth("--at", "21:00"), cloth("--size", "1200x800mm")])
 
-# The optimized program has to keep its cloths too. src/main.tests says when a sum may change.
+# The optimized program has to keep its cloths too. src/pinned.tests says when a sum may change.
 assert zlib.crc32(b"".join(cloths + yardage)) == 0x15804876, "a seed's cloth has changed"
 
 assert len({text.split(b"</title>")[1] for text in cloths}) == len(cloths)
