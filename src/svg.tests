@@ -3,7 +3,7 @@ import ./layout { Dimensions }
 import ./motion { Keyframe }
 import ./palette { Dye }
 import ./viewer
-import ./yardage { Repeats }
+import ./yardage { Repeats, Stamp }
 
 test "rounding doesn't build up along a path" {
   expect path(line([(1, 2), (1.04, 2), (1.08, 2), (1.12, -1)])) == "M10 20l0 0 1 0 0 -30"
@@ -49,4 +49,25 @@ test "no two colorways of a piece share an id" {
     colorway => viewer.piece_name(document(designed, viewer.cut_for(1), none, colorway))
   )
   expect Set.of(names).size == 5
+}
+
+test "two stills within one hour share no id" {
+  designed = Cloth(7)
+  (early, late) = (Time { since_midnight: 5 * 60 + 5 }, Time { since_midnight: 5 * 60 + 30 })
+  taken = Set.of(viewer.ids(document(designed, viewer.cut_for(1), early)))
+  others = viewer.ids(document(designed, viewer.cut_for(1), late))
+  expect others.size > 200 and not others.any(id => taken.has(id))
+}
+
+// Twelve stamps keep this quick, and their numbers have both one digit and two.
+test "no two of a day's stills share an id, with each other or with the moving piece" {
+  dash = Stamp { figure: :mark([line([(0, 0), (3, 4)])], :stroke(:rose, 2)), pitch: :each_repeat }
+  plain = Cloth { ..Cloth(7), stamps: List.filled(12, dash) }
+  var ids = Set.of(viewer.ids(document(plain, viewer.cut_for(1))))
+  for minutes in 0..1440 {
+    ids.extend(viewer.ids(document(plain, viewer.cut_for(1), Time { since_midnight: minutes })))
+  }
+
+  // Each piece has an id for its trim, and one for each stamp.
+  expect ids.size == 1441 * 13
 }

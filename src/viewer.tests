@@ -331,6 +331,10 @@ pub fn colors(text: Str) -> List<Text> {
   found.keys().sorted()
 }
 
+pub fn ids(text: Str) -> List<Text> {
+  text.split_text(" id='").list()[1..].map(rest => copy rest.cut('\'').0)
+}
+
 // Returns the name that each of a piece's ids begins with.
 pub fn piece_name(text: Str) -> Text { read_tags(text).children[1].text("id") }
 
