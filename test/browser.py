@@ -1,4 +1,4 @@
-"""Takes screenshots in Chromium, on a page that's transparent wherever nothing is painted."""
+"""Starts Chromium to run a script, take a screenshot or play a page, and reads its pixels."""
 import base64
 import json
 import os
@@ -14,6 +14,9 @@ from pathlib import Path
 
 # The window's size includes its toolbars, which would hide the bottom of a small page.
 TOOLBARS = 200
+
+CHROMIUM = ["chromium", "--headless", "--no-sandbox", "--user-data-dir=profile"]
+BARE = "<!doctype html><body style='margin:0'>"
 
 
 def skip_without_chromium():
@@ -32,23 +35,43 @@ def held_at(text, seconds):
     return text.replace("dur='60s'", timing)
 
 
-def screenshot(body, width, height, cloth="", zoom=1):
-    """Returns rows of RGBA bytes. The page can load `cloth` as cloth.svg.
+@contextmanager
+def page_file(html):
+    """Writes a page in a folder of its own, which is where Chromium keeps its profile too."""
+    with tempfile.TemporaryDirectory(dir=".", ignore_cleanup_errors=True) as name:
+        page = Path(name).resolve() / "page.html"
+        page.write_text(html)
+        yield page
 
+
+def load(page, flags):
+    """Returns what Chromium prints, once it has done what the flags ask."""
+    command = [*CHROMIUM, *flags, page.as_uri()]
+    return subprocess.run(command, cwd=page.parent, capture_output=True, text=True, check=True, timeout=300).stdout
+
+
+def report_of(script):
+    """Runs a script, and returns the text that it puts in place of the whole page."""
+    with page_file(f"<script>{script}</script>") as page:
+        shown = load(page, ["--virtual-time-budget=60000", "--dump-dom"]).strip()
+
+    assert shown.startswith("<html>") and shown.endswith("</html>"), shown[:1500]
+    return shown.removeprefix("<html>").removesuffix("</html>")
+
+
+def screenshot(body, width, height, cloth="", zoom=1):
+    """Returns rows of RGBA bytes, which are transparent wherever nothing is painted.
+
+    The page can load `cloth` as cloth.svg.
     Hold every cloth still, because Chromium sometimes hangs on a screenshot of one that's playing.
     """
-    with tempfile.TemporaryDirectory(dir=".") as name:
-        folder = Path(name).resolve()
-        (folder / "cloth.svg").write_text(cloth)
-        (folder / "page.html").write_text(f"<!doctype html><body style='margin:0'>{body}")
-        flags = [
-            "--headless", "--no-sandbox", "--user-data-dir=profile", "--hide-scrollbars",
-            "--default-background-color=00000000", f"--force-device-scale-factor={zoom}",
+    with page_file(BARE + body) as page:
+        page.with_name("cloth.svg").write_text(cloth)
+        load(page, [
+            "--hide-scrollbars", "--default-background-color=00000000", f"--force-device-scale-factor={zoom}",
             f"--window-size={width},{height + TOOLBARS}", "--screenshot=page.png",
-        ]
-        command = ["chromium", *flags, (folder / "page.html").as_uri()]
-        subprocess.run(command, cwd=folder, capture_output=True, check=True, timeout=300)
-        rows = decode((folder / "page.png").read_bytes(), round(height * zoom))
+        ])
+        rows = decode(page.with_name("page.png").read_bytes(), round(height * zoom))
 
     assert len(rows[0]) >= 4 * int(width * zoom)
     return rows
@@ -91,15 +114,12 @@ class Tab:
 @contextmanager
 def opened(body, width, height):
     """Opens a page for a visitor who has asked for reduced motion."""
-    with tempfile.TemporaryDirectory(dir=".", ignore_cleanup_errors=True) as name:
-        page = Path(name).resolve() / "page.html"
-        page.write_text(f"<!doctype html><body style='margin:0'>{body}")
-
+    with page_file(BARE + body) as page:
         # Chromium reads requests from descriptor 3, and answers on 4. It quits when 3 is closed.
-        flags = "--headless --no-sandbox --user-data-dir=profile --hide-scrollbars --remote-debugging-pipe"
-        command = f"exec chromium {flags} 3<&0 4>&1 </dev/null >/dev/null 2>&1"
+        flags = "--hide-scrollbars --remote-debugging-pipe"
+        command = f"exec {' '.join(CHROMIUM)} {flags} 3<&0 4>&1 </dev/null >/dev/null 2>&1"
         pipes = {"stdin": subprocess.PIPE, "stdout": subprocess.PIPE}
-        with subprocess.Popen(command, shell=True, cwd=name, **pipes) as chromium:
+        with subprocess.Popen(command, shell=True, cwd=page.parent, **pipes) as chromium:
             deadline = threading.Timer(300, chromium.kill)
             deadline.daemon = True
             deadline.start()

@@ -1,9 +1,9 @@
 #!/usr/bin/env python3
 """Has Chromium show one piece in every colorway, pasted into one page."""
 from browser import held_at, screenshot, skip_without_chromium
-from framed import run_all, saved
+from framed import run_all
+from program import COLORWAYS, run
 
-NAMES = ["market", "kola", "lagoon", "hibiscus", "harmattan"]
 WIDTH, HEIGHT = 300, 200
 
 
@@ -19,11 +19,11 @@ def check_colorways(texts):
     together = shown(texts)
     for i, text in enumerate(texts):
         alone = shown([text if j == i else blank for j in range(len(texts))])
-        assert together[i] == alone[i], f"{NAMES[i]} looks different beside the other colorways"
+        assert together[i] == alone[i], f"{COLORWAYS[i]} looks different beside the other colorways"
 
 
 def in_each_colorway(arguments):
-    return [saved("dyed.svg", f"{arguments} --size {WIDTH}x{HEIGHT} --colorway {name}") for name in NAMES]
+    return [run(f"{arguments} --size {WIDTH}x{HEIGHT} --colorway {name}") for name in COLORWAYS]
 
 
 if __name__ == "__main__":

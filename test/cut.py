@@ -1,12 +1,13 @@
 #!/usr/bin/env python3
 """Has Chromium show pieces that the built program has cut to size, alone and together."""
 from browser import differences, held_at, screenshot, skip_without_chromium
-from framed import as_image, check_frame, check_neighbors, pasted, run_all, saved
+from framed import as_image, check_frame, check_neighbors, pasted, run_all
+from program import run
 
 
 def shown(arguments, width, height):
     """Shows an image at the size that it gives itself."""
-    return screenshot("<img src='cloth.svg'>", width, height, held_at(saved("cut.svg", arguments), 17))
+    return screenshot("<img src='cloth.svg'>", width, height, held_at(run(arguments), 17))
 
 
 def check_cuts(seed):
@@ -22,10 +23,10 @@ def check_cuts(seed):
 
 
 def frame_checks():
-    screen = held_at(saved("screen.svg", "--seed 1 --size 1920x1080"), 0)
-    fabric = saved("fabric.svg", "--seed 8 --size 1200x900mm --repeats 2 --at 14:45")
-    phone = saved("phone.svg", "--size 1080x1920 --repeats 6 --at 21:00")
-    odd = saved("odd.svg", "--seed 7 --size 497x113 --at oasis")
+    screen = held_at(run("--seed 1 --size 1920x1080"), 0)
+    fabric = run("--seed 8 --size 1200x900mm --repeats 2 --at 14:45")
+    phone = run("--size 1080x1920 --repeats 6 --at 21:00")
+    odd = run("--seed 7 --size 497x113 --at oasis")
     yield check_frame, "screen.svg", screen, as_image, (480, 400), (480, 270)
     yield check_frame, "fabric.svg", fabric, pasted, (600, 300), (400, 300)
     yield check_frame, "phone.svg", phone, as_image, (500, 320), (180, 320)
@@ -35,6 +36,6 @@ def frame_checks():
 if __name__ == "__main__":
     skip_without_chromium()
     stills = ["--at oasis", "--at 6:31", "--at oasis --size 900x300"]
-    neighbors = [saved("still.svg", each) for each in stills]
-    neighbors += [held_at(saved("moving.svg", each), 40) for each in ["", "--size 600x900"]]
+    neighbors = [run(each) for each in stills]
+    neighbors += [held_at(run(each), 40) for each in ["", "--size 600x900"]]
     run_all([(check_cuts, 7), (check_neighbors, neighbors), *frame_checks()])

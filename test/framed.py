@@ -1,13 +1,11 @@
 #!/usr/bin/env python3
 """Has Chromium show the built program's cloth in frames, and checks which pixels are painted."""
-import os
 import random
 import re
-import subprocess
 from concurrent.futures import ProcessPoolExecutor
-from pathlib import Path
 
 from browser import differences, held_at, screenshot, skip_without_chromium
+from program import run
 
 # The page shows this much around a frame, and it has to stay bare too.
 BORDER = 10
@@ -15,12 +13,6 @@ BORDER = 10
 # Forbids inline styles in the rest of the page.
 POLICY = "<meta http-equiv='Content-Security-Policy' content=\"style-src-attr 'none'\">"
 STRICT = f"<script>document.head.innerHTML = `{POLICY}`</script>"
-
-
-def saved(name, arguments):
-    command = [os.environ["PROGRAM"], *arguments.split(), "--out", name]
-    assert subprocess.check_output(command) == b""
-    return Path(name).read_text()
 
 
 def placed(left, top, width, height):
@@ -90,9 +82,9 @@ def ticket_checks():
         ("banner.svg", "--seed 8 --repeats 2", (1300, 500), (750, 500)),
         ("bolt.svg", "--seed 18446744073709551615 --repeats 16", (480, 500), (480, 320)),
     ]:
-        yield check_frame, name, held_at(saved(name, arguments), 0), as_image, frame, cloth
+        yield check_frame, name, held_at(run(arguments), 0), as_image, frame, cloth
 
-    tile = held_at(saved("tile.svg", ""), 0)
+    tile = held_at(run(""), 0)
     yield check_frame, "tile.svg without styles", tile, pasted_without_styles, (480, 120), (180, 120)
     for zoom in [1, 1.1]:
         yield check_tiles, f"tile.svg at zoom {zoom}", tile, 690, zoom
@@ -107,7 +99,7 @@ def drawn_checks(rng):
             cloth = (3 * third, 2 * third)
             frame = (cloth[0] + across * margin, cloth[1] + down * margin)
             name = f"{arguments} at {seconds:.1f} s, {show.__name__} in {frame}"
-            text = held_at(saved("drawn.svg", arguments), seconds)
+            text = held_at(run(arguments), seconds)
             yield check_frame, name, text, show, frame, cloth
             zoomed = (rng.randint(200, 500), rng.choice([1.1, 1.25, 1.5, 1.75]))
             for width, zoom in [(cloth[0], 1), zoomed]:
@@ -116,14 +108,14 @@ def drawn_checks(rng):
 
 def run_all(checks):
     with ProcessPoolExecutor(4) as pool:
-        runs = [pool.submit(*check) for check in checks]
+        jobs = [pool.submit(*check) for check in checks]
 
-    faults = [str(run.exception()) for run in runs if run.exception()]
+    faults = [str(job.exception()) for job in jobs if job.exception()]
     assert not faults, "\n".join(faults)
 
 
 if __name__ == "__main__":
     skip_without_chromium()
-    neighbors = [held_at(saved("pasted.svg", each), 21) for each in ["-s 1", "-s 7", "-s 1 -r 2"]]
+    neighbors = [held_at(run(each), 21) for each in ["-s 1", "-s 7", "-s 1 -r 2"]]
     checks = [*ticket_checks(), *drawn_checks(random.Random(1)), (check_neighbors, neighbors)]
     run_all(checks)

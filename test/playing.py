@@ -3,8 +3,8 @@
 import random
 
 from browser import opened, skip_without_chromium
-from colorways import NAMES
-from framed import STRICT, run_all, saved
+from framed import STRICT, run_all
+from program import COLORWAYS, run
 from resets import RESET
 
 CALM = "@media (prefers-reduced-motion: reduce) { * { transition-duration: 0.01ms !important } }"
@@ -55,8 +55,8 @@ def check_playing(name, text, css, size, start, end, is_strict=False):
 
 
 def ticket_checks():
-    yield check_playing, "calm.svg", saved("calm.svg", "--seed 1"), CALM, (1200, 800), 0, 21
-    both = saved("both.svg", "--seed 8 --colorway kola --size 900x400 --repeats 2")
+    yield check_playing, "calm.svg", run("--seed 1"), CALM, (1200, 800), 0, 21
+    both = run("--seed 8 --colorway kola --size 900x400 --repeats 2")
     yield check_playing, "both.svg", both, CALM + RESET, (900, 400), 15, 21
     yield check_playing, "both.svg on a strict page", both, CALM + RESET, (900, 400), 15, 21, True
 
@@ -66,9 +66,9 @@ def drawn_checks(rng):
     for i, css in enumerate(SHEETS):
         size = (rng.randint(300, 600), rng.randint(200, 400))
         arguments = f"--seed {rng.getrandbits(64)} --repeats {rng.randint(1, 2)}"
-        arguments += f" --size {size[0]}x{size[1]} --colorway {rng.choice(NAMES)}"
+        arguments += f" --size {size[0]}x{size[1]} --colorway {rng.choice(COLORWAYS)}"
         start = 60 * (i + rng.random()) / len(SHEETS)
-        yield check_playing, arguments, saved("drawn.svg", arguments), css, size, start, start + 3
+        yield check_playing, arguments, run(arguments), css, size, start, start + 3
 
 
 if __name__ == "__main__":

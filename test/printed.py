@@ -1,17 +1,14 @@
 #!/usr/bin/env python3
 """Checks the rules on the text that the built program prints."""
-import os
 import re
-import subprocess
 import xml.etree.ElementTree as ET
 import zlib
+from pathlib import Path
+
+from program import COLORWAYS, run
 
 SVG = "{http://www.w3.org/2000/svg}"
 SPAN = 6000
-
-
-def cloth(*arguments):
-    return subprocess.check_output([os.environ["PROGRAM"], *arguments])
 
 
 def points(path):
@@ -23,12 +20,12 @@ def points(path):
 
 
 def check_nothing_fades(text):
-    assert not re.search(rb"opacity|visibility|display|<set|<mask|<script|<style", text)
+    assert not re.search(r"opacity|visibility|display|<set|<mask|<script|<style", text)
     # The only cut is the one at the edges, and check_trimmed says that it hides none of the piece.
-    assert text.count(b"<clipPath") == text.count(b"clip-path=") == 1
-    styles = re.findall(rb"style='([^']*)'", text)
-    assert styles[0] == b"clip-path:inset(0) view-box" and len(styles) == text.count(b"style=")
-    assert set(styles[1:]) == {b"all:unset!important", b"transition:initial!important"}
+    assert text.count("<clipPath") == text.count("clip-path=") == 1
+    styles = re.findall(r"style='([^']*)'", text)
+    assert styles[0] == "clip-path:inset(0) view-box" and len(styles) == text.count("style=")
+    assert set(styles[1:]) == {"all:unset!important", "transition:initial!important"}
     animations = [e for e in ET.fromstring(text).iter() if "attributeName" in e.attrib]
     assert {e.get("attributeName") for e in animations} == {"transform", "d"}
     assert {(e.get("dur"), e.get("repeatCount")) for e in animations} == {("60s", "indefinite")}
@@ -79,21 +76,21 @@ def check_ids(texts):
     """Any of these can share a page: each refers only to its own ids, and no other has them."""
     taken = set()
     for text in texts:
-        ids = re.findall(rb" id='([^']*)'", text)
+        ids = re.findall(r" id='([^']*)'", text)
         assert len(set(ids)) == len(ids)
-        assert set(re.findall(rb"(?:href='|url\()#([^')]*)", text)) == set(ids)
+        assert set(re.findall(r"(?:href='|url\()#([^')]*)", text)) == set(ids)
         assert taken.isdisjoint(ids), f"two cloths both have the id {min(taken & set(ids))}"
         taken.update(ids)
 
 
-cloths = [cloth("--seed", str(seed)) for seed in range(20)]
-cloths.append(cloth("--seed", str(2**64 - 1), "--repeats", "16"))
+cloths = [run(f"--seed {seed}") for seed in range(20)]
+cloths.append(run(f"--seed {2**64 - 1} --repeats 16"))
 for text in cloths:
     check_nothing_fades(text)
     check_feet(text)
     check_trimmed(text)
 
-yardage = [cloth("--seed", str(n), "--repeats", str(n)) for n in range(2, 16)]
+yardage = [run(f"--seed {n} --repeats {n}") for n in range(2, 16)]
 for text in yardage:
     check_trimmed(text)
 
@@ -101,25 +98,33 @@ for text in yardage:
 orders = []
 for size, repeats in [((19998, 13332), 16), ((20000, 834), 1), ((1875, 20000), 1), ((1, 1), 10)]:
     for unit in ["", "mm"]:
-        for at in [[], ["--at", "0:00"], ["--at", "6:31"]]:
-            text = cloth("--size", f"{size[0]}x{size[1]}{unit}", "--repeats", str(repeats), *at)
+        for at in ["", "--at 0:00", "--at 6:31"]:
+            text = run(f"--size {size[0]}x{size[1]}{unit} --repeats {repeats} {at}")
             check_trimmed(text, size, unit)
-            assert (b"<animate" in text) == (not at)
+            assert ("<animate" in text) == (not at)
             orders.append(text)
 
 # The largest piece again, in every colorway.
 dyed = []
-for name in ["market", "kola", "lagoon", "hibiscus", "harmattan"]:
-    for at in [[], ["--at", "oasis"]]:
-        text = cloth("--seed", "7", "--size", "19998x13332mm", "--repeats", "16", "--colorway", name, *at)
+for name in COLORWAYS:
+    for at in ["", "--at oasis"]:
+        text = run(f"--seed 7 --size 19998x13332mm --repeats 16 --colorway {name} {at}")
         check_trimmed(text, (19998, 13332), "mm")
         dyed.append(text)
 
-check_ids(cloths + yardage + orders + dyed + [cloth("--at", "21:00"), cloth("--size", "1200x800mm")])
+check_ids(cloths + yardage + orders + dyed + [run("--at 21:00"), run("--size 1200x800mm")])
 
 # The optimized program has to keep its cloths too. src/pinned.tests says when a sum may change.
-assert zlib.crc32(b"".join(cloths + yardage)) == 0x15804876, "a seed's cloth has changed"
+assert zlib.crc32("".join(cloths + yardage).encode()) == 0x15804876, "a seed's cloth has changed"
 
-assert len({text.split(b"</title>")[1] for text in cloths}) == len(cloths)
-assert cloth("--seed", "3", "--out", "saved.svg") == b""
-assert open("saved.svg", "rb").read() == cloths[3]
+assert len({text.split("</title>")[1] for text in cloths}) == len(cloths)
+
+# The other scripts use what's printed, so a saved file has to be the same. Each replaces the last.
+for arguments in [
+    "--seed 3",
+    f"--seed {2**64 - 1} --repeats 16",
+    "--seed 8 --size 1200x900mm --repeats 2 --at 14:45",
+    "--seed 8 --colorway kola --size 900x400 --repeats 2",
+]:
+    assert run(f"{arguments} --out saved.svg") == ""
+    assert Path("saved.svg").read_bytes() == run(arguments).encode()

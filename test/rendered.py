@@ -1,11 +1,7 @@
 #!/usr/bin/env python3
 """Has Chromium draw the built program's cloth, and compares pixels across edges and the loop."""
-import os
-import subprocess
-
-from browser import skip_without_chromium
-
-skip_without_chromium()
+from browser import report_of, skip_without_chromium
+from program import run
 
 # A canvas can't seek in an image, so the page has the browser play the cloth to a moment, copies
 # the animated values into a still, and draws that.
@@ -65,15 +61,9 @@ onload = async () => {
 };
 """
 
-for seed in ["1", "7"]:  # The wind blows right on one, and left on the other.
-    single, double = (
-        subprocess.check_output([os.environ["PROGRAM"], "-s", seed, "-r", repeats], text=True)
-        for repeats in "12"
-    )
-    with open("page.html", "w") as page:
-        page.write(f"<script>const single = `{single}`, double = `{double}`;{SCRIPT}</script>")
-
-    flags = ["--headless", "--no-sandbox", "--user-data-dir=profile", "--virtual-time-budget=60000"]
-    command = ["chromium", *flags, "--dump-dom", "file://" + os.path.abspath("page.html")]
-    verdict = subprocess.run(command, capture_output=True, text=True, timeout=300).stdout
-    assert verdict.strip() == "<html>the cloth is whole</html>", verdict[:1500]
+if __name__ == "__main__":
+    skip_without_chromium()
+    for seed in [1, 7]:  # The wind blows right on one, and left on the other.
+        single, double = run(f"-s {seed} -r 1"), run(f"-s {seed} -r 2")
+        verdict = report_of(f"const single = `{single}`, double = `{double}`;{SCRIPT}")
+        assert verdict == "the cloth is whole", verdict[:1500]

@@ -3,8 +3,8 @@
 import random
 
 from browser import held_at, screenshot, skip_without_chromium
-from colorways import NAMES
-from framed import BORDER, placed, run_all, saved
+from framed import BORDER, placed, run_all
+from program import COLORWAYS, run
 
 RESET = """*:where(:not(html, iframe, canvas, img, svg, video, audio):not(svg *, symbol *)) {
   all: unset; display: revert
@@ -31,18 +31,18 @@ def check_sheet(name, text, css):
 
 
 def ticket_checks():
-    yield check_sheet, "reset.svg", saved("reset.svg", "--seed 7 --size 300x200 --at oasis"), RESET
+    yield check_sheet, "reset.svg", run("--seed 7 --size 300x200 --at oasis"), RESET
 
 
 def drawn_checks(rng):
     """Tries a drawn still and a drawn moving piece under each stylesheet."""
     for css in SHEETS:
         for is_still in [True, False]:
-            arguments = f"--seed {rng.getrandbits(64)} --repeats {rng.randint(1, 3)} --colorway {rng.choice(NAMES)}"
+            arguments = f"--seed {rng.getrandbits(64)} --repeats {rng.randint(1, 3)} --colorway {rng.choice(COLORWAYS)}"
             arguments += f" --size {rng.randint(300, 900)}x{rng.randint(200, 600)}{rng.choice(['', 'mm'])}"
             if is_still:
                 arguments += f" --at {rng.randrange(24)}:{rng.randrange(60):02}"
-            text = saved("drawn.svg", arguments)
+            text = run(arguments)
             yield check_sheet, arguments, text if is_still else held_at(text, rng.uniform(0, 60)), css
 
 

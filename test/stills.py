@@ -1,13 +1,10 @@
 #!/usr/bin/env python3
 """Has Chromium play the built program's cloth to a moment, and compares each point with a still's."""
 import json
-import os
 import random
-import subprocess
 
-from browser import skip_without_chromium
-
-skip_without_chromium()
+from browser import report_of, skip_without_chromium
+from program import run
 
 SCRIPT = """
 // Lists the paths' points in pixels, as the browser has placed them.
@@ -50,32 +47,23 @@ onload = async () => {
 """
 
 
-def cloth(*arguments):
-    return subprocess.check_output([os.environ["PROGRAM"], *arguments], text=True)
-
-
 def check_stills(seed, times):
     stills = [
-        (((hour - 21) % 24 * 60 + minute) / 24, cloth("-s", seed, "--at", f"{hour}:{minute:02}"))
+        (((hour - 21) % 24 * 60 + minute) / 24, run(f"-s {seed} --at {hour}:{minute:02}"))
         for hour, minute in times
     ]
-    with open("page.html", "w") as page:
-        given = f"const moving = {json.dumps(cloth('-s', seed))}, stills = {json.dumps(stills)};"
-        page.write(f"<script>{given}{SCRIPT}</script>")
-
-    flags = ["--headless", "--no-sandbox", "--user-data-dir=profile", "--virtual-time-budget=60000"]
-    command = ["chromium", *flags, "--dump-dom", "file://" + os.path.abspath("page.html")]
-    shown = subprocess.run(command, capture_output=True, text=True, timeout=300).stdout
-    gaps = json.loads(shown.strip().removeprefix("<html>").removesuffix("</html>"))
+    moving = run(f"-s {seed}")
+    gaps = json.loads(report_of(f"const moving = {json.dumps(moving)}, stills = {json.dumps(stills)};{SCRIPT}"))
     for time, (held, played, gap) in zip(times, gaps, strict=True):
         assert held == played > 10_000, f"seed {seed} at {time} has {held} points of {played}"
         assert gap < 0.5, f"seed {seed} at {time} is {gap} pixels off"
-    return max(gap for _, _, gap in gaps)
 
 
 if __name__ == "__main__":
+    skip_without_chromium()
+
     # These are the loop's ends, the patches' journeys, the calf's turns and a step of the sand.
     TIMES = [(21, 0), (20, 59), (3, 50), (5, 6), (5, 30), (6, 31), (7, 10), (14, 45)]
     rng = random.Random(3)
-    for seed in ["7", "8", str(rng.getrandbits(64))]:
+    for seed in [7, 8, rng.getrandbits(64)]:
         check_stills(seed, TIMES + [(rng.randrange(24), rng.randrange(60)) for _ in range(2)])

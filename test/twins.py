@@ -3,7 +3,8 @@
 import random
 
 from browser import differences, held_at, opened, screenshot, skip_without_chromium
-from framed import BORDER, pasted, placed, run_all, saved
+from framed import BORDER, pasted, placed, run_all
+from program import run
 
 
 def check_twin(name, text, hiding):
@@ -35,7 +36,7 @@ def check_pause(first, second, paused, expected):
 
 def pause_checks():
     """README.md says that copies share the first one's clock, unless the second is renamed."""
-    text = saved("twin.svg", "--seed 1 --size 300x200")
+    text = run("--seed 1 --size 300x200")
     renamed = text.replace("dunes", "twin")
     yield check_pause, text, text, 0, [False, False]
     yield check_pause, text, text, 1, [True, True]
@@ -51,13 +52,13 @@ def twin_checks(rng):
     ]
     hidings = [f"<div style='{style}'>{{}}</div>" for style in styles]
     hidings += ["<dialog>{}</dialog>", "<details><summary style='display: block'></summary>{}</details>"]
-    first = held_at(saved("twin.svg", "--seed 1"), 21)
+    first = held_at(run("--seed 1"), 21)
     for hiding in hidings[:2]:
         yield check_twin, "--seed 1", first, hiding
 
     for hiding in hidings:
         arguments = f"--seed {rng.getrandbits(64)} --repeats {rng.randint(1, 3)}"
-        text = held_at(saved("twin.svg", arguments), rng.uniform(0, 60))
+        text = held_at(run(arguments), rng.uniform(0, 60))
         yield check_twin, arguments, text, hiding
 
 
