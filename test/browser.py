@@ -25,16 +25,6 @@ def skip_without_chromium():
         sys.exit(0)
 
 
-def held_at(text, seconds):
-    """An image can't be paused, so this starts its day at `seconds` and ends it at once.
-
-    It's also slowed a million times, so that it makes no difference when the screenshot is taken.
-    """
-    assert "dur='60s'" in text
-    timing = f"dur='60000000s' begin='-{round(seconds * 1e6)}s' end='1ms' fill='freeze'"
-    return text.replace("dur='60s'", timing)
-
-
 @contextmanager
 def page_file(html):
     """Writes a page in a folder of its own, which is where Chromium keeps its profile too."""

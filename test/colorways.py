@@ -1,7 +1,8 @@
 #!/usr/bin/env python3
 """Has Chromium show one piece in every colorway, pasted into one page."""
-from browser import held_at, screenshot, skip_without_chromium
-from framed import run_all
+from browser import screenshot, skip_without_chromium
+from checks import run_all
+from pages import held_at
 from program import COLORWAYS, run
 
 WIDTH, HEIGHT = 300, 200

@@ -1,7 +1,8 @@
 #!/usr/bin/env python3
 """Has Chromium show pieces that the built program has cut to size, alone and together."""
-from browser import differences, held_at, screenshot, skip_without_chromium
-from framed import as_image, check_frame, check_neighbors, pasted, run_all
+from browser import differences, screenshot, skip_without_chromium
+from checks import check_frame, check_neighbors, run_all
+from pages import as_image, held_at, pasted
 from program import run
 
 
@@ -27,10 +28,10 @@ def frame_checks():
     fabric = run("--seed 8 --size 1200x900mm --repeats 2 --at 14:45")
     phone = run("--size 1080x1920 --repeats 6 --at 21:00")
     odd = run("--seed 7 --size 497x113 --at oasis")
-    yield check_frame, "screen.svg", screen, as_image, (480, 400), (480, 270)
-    yield check_frame, "fabric.svg", fabric, pasted, (600, 300), (400, 300)
-    yield check_frame, "phone.svg", phone, as_image, (500, 320), (180, 320)
-    yield check_frame, "odd.svg", odd, pasted, (497, 213), (497, 113)
+    yield check_frame, "a piece for a screen", screen, as_image, (480, 400), (480, 270)
+    yield check_frame, "a still for fabric", fabric, pasted, (600, 300), (400, 300)
+    yield check_frame, "a still for a phone", phone, as_image, (500, 320), (180, 320)
+    yield check_frame, "a still of an odd size", odd, pasted, (497, 213), (497, 113)
 
 
 if __name__ == "__main__":

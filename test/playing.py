@@ -3,9 +3,9 @@
 import random
 
 from browser import opened, skip_without_chromium
-from framed import STRICT, run_all
+from checks import run_all
+from pages import RESET, STRICT
 from program import COLORWAYS, run
-from resets import RESET
 
 CALM = "@media (prefers-reduced-motion: reduce) { * { transition-duration: 0.01ms !important } }"
 
@@ -54,11 +54,13 @@ def check_playing(name, text, css, size, start, end, is_strict=False):
     assert (transitions > 0) == is_strict, f"{name} starts {transitions} transitions, under {css}"
 
 
-def ticket_checks():
-    yield check_playing, "calm.svg", run("--seed 1"), CALM, (1200, 800), 0, 21
-    both = run("--seed 8 --colorway kola --size 900x400 --repeats 2")
-    yield check_playing, "both.svg", both, CALM + RESET, (900, 400), 15, 21
-    yield check_playing, "both.svg on a strict page", both, CALM + RESET, (900, 400), 15, 21, True
+def reduced_motion_checks():
+    """Plays up to the oasis under the usual rule for reduced motion, alone and with a reset."""
+    yield check_playing, "--seed 1", run("--seed 1"), CALM, (1200, 800), 0, 21
+    arguments = "--seed 8 --colorway kola --size 900x400 --repeats 2"
+    text = run(arguments)
+    yield check_playing, arguments, text, CALM + RESET, (900, 400), 15, 21
+    yield check_playing, f"{arguments} on a strict page", text, CALM + RESET, (900, 400), 15, 21, True
 
 
 def drawn_checks(rng):
@@ -73,4 +75,4 @@ def drawn_checks(rng):
 
 if __name__ == "__main__":
     skip_without_chromium()
-    run_all([*ticket_checks(), *drawn_checks(random.Random(4))])
+    run_all([*reduced_motion_checks(), *drawn_checks(random.Random(4))])

@@ -2,13 +2,10 @@
 """Has Chromium show a pasted cloth on a page whose stylesheet isn't meant to touch its shapes."""
 import random
 
-from browser import held_at, screenshot, skip_without_chromium
-from framed import BORDER, placed, run_all
+from browser import screenshot, skip_without_chromium
+from checks import run_all
+from pages import BORDER, RESET, held_at, placed
 from program import COLORWAYS, run
-
-RESET = """*:where(:not(html, iframe, canvas, img, svg, video, audio):not(svg *, symbol *)) {
-  all: unset; display: revert
-}"""
 
 # Resets that spare SVG, and common rules that could catch whatever a cloth's shapes are kept in.
 SHEETS = [
@@ -30,10 +27,6 @@ def check_sheet(name, text, css):
     assert is_same, f"{name} looks different under {css}"
 
 
-def ticket_checks():
-    yield check_sheet, "reset.svg", run("--seed 7 --size 300x200 --at oasis"), RESET
-
-
 def drawn_checks(rng):
     """Tries a drawn still and a drawn moving piece under each stylesheet."""
     for css in SHEETS:
@@ -48,4 +41,5 @@ def drawn_checks(rng):
 
 if __name__ == "__main__":
     skip_without_chromium()
-    run_all([*ticket_checks(), *drawn_checks(random.Random(5))])
+    oasis = run("--seed 7 --size 300x200 --at oasis")
+    run_all([(check_sheet, "the oasis", oasis, RESET), *drawn_checks(random.Random(5))])

@@ -2,8 +2,9 @@
 """Has Chromium show a page that holds the same cloth twice, with one copy hidden or paused."""
 import random
 
-from browser import differences, held_at, opened, screenshot, skip_without_chromium
-from framed import BORDER, pasted, placed, run_all
+from browser import differences, opened, screenshot, skip_without_chromium
+from checks import run_all
+from pages import BORDER, held_at, pasted, placed
 from program import run
 
 
