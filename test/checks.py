@@ -33,12 +33,21 @@ def check_frame(name, text, show, frame, size):
     assert unlike == 0, f"{name}: {unlike} channels differ from a frame of its own shape"
 
 
-def check_neighbors(texts):
-    """Cloths that are pasted into one page have to look as each does alone."""
-    style = "<style>svg { float: left; width: 450px; height: 400px }</style>"
-    rows = screenshot(style + "".join(texts), 450 * len(texts), 400)
+def side_by_side(texts, width, height):
+    """Returns the pixels of each piece, when they're pasted in a row of frames."""
+    style = f"<style>svg {{ float: left; width: {width}px; height: {height}px }}</style>"
+    rows = screenshot(style + "".join(texts), width * len(texts), height)
+    return [[row[4 * width * i:4 * width * (i + 1)] for row in rows] for i in range(len(texts))]
+
+
+def check_neighbors(name, texts, frame):
+    """Pieces that are pasted into one page have to look as each does alone.
+
+    Colorways are closer than `differences` can tell, so the pixels have to match exactly. For that,
+    a piece keeps its place on the page when it's alone, and the other frames are left empty.
+    """
+    together = side_by_side(texts, *frame)
     for i, text in enumerate(texts):
-        part = [row[4 * 450 * i:4 * 450 * (i + 1)] for row in rows]
-        alone = [row[:4 * 450] for row in screenshot(style + text, 450 * len(texts), 400)]
-        unlike = differences(part, alone)
-        assert unlike == 0, f"cloth {i + 1} of a page differs from itself in {unlike} channels"
+        alone = side_by_side([text if j == i else "<svg></svg>" for j in range(len(texts))], *frame)
+        assert any(map(any, alone[i])), f"{name}: piece {i + 1} doesn't show"
+        assert together[i] == alone[i], f"{name}: piece {i + 1} looks different beside the others"

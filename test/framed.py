@@ -56,5 +56,5 @@ def drawn_checks(rng):
 if __name__ == "__main__":
     skip_without_chromium()
     neighbors = [held_at(run(each), 21) for each in ["-s 1", "-s 7", "-s 1 -r 2"]]
-    checks = [*image_checks(), *usual_piece_checks(), *drawn_checks(random.Random(1)), (check_neighbors, neighbors)]
-    run_all(checks)
+    together = (check_neighbors, "other seeds and repeats", neighbors, (450, 400))
+    run_all([*image_checks(), *usual_piece_checks(), *drawn_checks(random.Random(1)), together])

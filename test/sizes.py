@@ -1,5 +1,5 @@
 #!/usr/bin/env python3
-"""Has Chromium show pieces that the built program has cut to size, alone and together."""
+"""Has Chromium show the built program's pieces of several sizes, alone and together."""
 from browser import differences, screenshot, skip_without_chromium
 from checks import check_frame, check_neighbors, run_all
 from pages import as_image, held_at, pasted
@@ -11,7 +11,7 @@ def shown(arguments, width, height):
     return screenshot("<img src='cloth.svg'>", width, height, held_at(run(arguments), 17))
 
 
-def check_cuts(seed):
+def check_parts(seed):
     """Each piece has to match its part of a larger one, whose repeats are also 240 by 160."""
     bolt = shown(f"-s {seed} -r 4 --size 960x640", 960, 640)
     # The first two are whole numbers of repeats, so their opposite edges fall on the same cloth.
@@ -39,4 +39,5 @@ if __name__ == "__main__":
     stills = ["--at oasis", "--at 6:31", "--at oasis --size 900x300"]
     neighbors = [run(each) for each in stills]
     neighbors += [held_at(run(each), 40) for each in ["", "--size 600x900"]]
-    run_all([(check_cuts, 7), (check_neighbors, neighbors), *frame_checks()])
+    together = (check_neighbors, "times and sizes of one seed", neighbors, (450, 400))
+    run_all([(check_parts, 7), together, *frame_checks()])
