@@ -1,12 +1,12 @@
 // Draws one camel walking on the road. Its outlines are those of a grown camel that faces right,
 // measured from the point midway between its hips.
 import math { pi, tau }
+import ./colorways { Dye }
 import ./day
 import ./figure { Figure, Paint }
 import ./gait { Leg, Tick, Walker }
 import ./geometry { Line, Point, Pose, circle, line, mix, point, rounded }
 import ./motion { Keyframe, Track }
-import ./palette { Dye }
 import ./road { Road }
 
 pub type Load = blanket | bales | jars

@@ -1,12 +1,12 @@
 // The line of camels. Four bearers are roped together, and a calf follows loose.
 import random { Rng }
 import ./camel { Camel, Load }
+import ./colorways { Dye }
 import ./day
 import ./figure { Figure }
 import ./gait { Walker }
 import ./geometry { mix, point, traced }
 import ./motion
-import ./palette { Dye }
 import ./road { Road, grain }
 import ./yardage { Stamp }
 

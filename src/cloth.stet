@@ -3,23 +3,23 @@ import random
 import ./border
 import ./caravan
 import ./chance
+import ./colorways { Colorway }
 import ./crackle
 import ./cuts { Hand }
 import ./dunes { Row }
 import ./oasis
 import ./ornament { Ornament }
 import ./patches
-import ./palette { Palette }
 import ./road { Road }
 import ./yardage { Stamp }
 
 // Everything is designed for a wind that blows to the right. On a mirrored cloth it blows left.
 // The stamps are printed in order, each over the ones before.
-pub data Cloth { seed: u64, palette: Palette, is_mirrored: Bool, stamps: List<Stamp> }
+pub data Cloth { seed: u64, colorway: Colorway, is_mirrored: Bool, stamps: List<Stamp> }
 
 pub fn Cloth.new(seed: u64) -> Cloth {
   var rng = random.new(seed)
-  palette = chance.pick(edit rng, Palette.all)
+  colorway = chance.pick(edit rng, Colorway.all)
   is_mirrored = rng.chance(0.5)
   great = Row(edit rng, :great)
   road = Road(edit rng)
@@ -39,5 +39,5 @@ pub fn Cloth.new(seed: u64) -> Cloth {
   // The patches come after the dunes and the camels, so that nothing hides them.
   stamps += loose.map(patch => patch.stamp(hand))
   stamps.push(crackle.veins(edit rng))
-  Cloth { seed, palette, is_mirrored, stamps }
+  Cloth { seed, colorway, is_mirrored, stamps }
 }

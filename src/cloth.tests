@@ -60,14 +60,14 @@ test "the day ends on the picture that it began with" (seed: u64) {
   expect unmatched.is_empty()
 }
 
-fn ink_of(paint: Paint, palette: Palette) -> Ink {
+fn ink_of(paint: Paint, colorway: Colorway) -> Ink {
   match paint {
-    :fill(dye) => Ink { color: Color(palette.color(dye)) }
+    :fill(dye) => Ink { color: Color(colorway.color(dye)) }
     :stroke(dye, width) => Ink {
-      color: Color(palette.color(dye)),
+      color: Color(colorway.color(dye)),
       width: (width * 10).round() / 10,
     }
-    :dots(dye, width, pitch) => Ink { ..ink_of(:stroke(dye, width), palette), pitch }
+    :dots(dye, width, pitch) => Ink { ..ink_of(:stroke(dye, width), colorway), pitch }
   }
 }
 
@@ -76,15 +76,15 @@ fn ink_of(paint: Paint, palette: Palette) -> Ink {
 test "the SVG shows the cloth that was designed" (seed: u64) {
   set_time_limit(120s)
   (designed, print) = (Cloth(seed), Print(seed))
-  expect print.ground == Color(designed.palette.color(:cotton))
+  expect print.ground == Color(designed.colorway.color(:cotton))
   expect print.is_mirrored == designed.is_mirrored and print.blocks.size == designed.stamps.size
   for i, stamp in designed.stamps {
     expect print.blocks[i].offsets
-      == stamp.offsets(viewer.cut_for(1).window()).map(((x, y)) => point(F64(x), F64(y)))
+      == stamp.offsets(viewer.layout_for(1).window()).map(((x, y)) => point(F64(x), F64(y)))
     for hour in [0, 1, 6, 8, 9, 11, 17, 24] {
       (meant, shown) = (shapes(stamp.figure, hour * 2500), print.blocks[i].shapes(hour * 2500))
       expect shown.map(shape => shape.ink)
-        == meant.map(shape => ink_of(shape.paint, designed.palette))
+        == meant.map(shape => ink_of(shape.paint, designed.colorway))
       for j, shape in meant {
         expect shown[j].points.size == shape.points.size
         expect every k, at in shape.points { (shown[j].points[k] - at).length() < 0.33 }

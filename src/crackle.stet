@@ -2,9 +2,9 @@
 // A crack wanders, forks, and stops where it meets an older one, even across an edge.
 import random { Rng }
 import ./chance
+import ./colorways { Dye }
 import ./figure { Figure }
 import ./geometry { Line, Point, point }
-import ./palette { Dye }
 import ./yardage { Stamp }
 
 // `reach` is the most steps that a crack takes.

@@ -2,10 +2,10 @@
 // with color.
 import random { Rng }
 import ./chance
+import ./colorways { Dye }
 import ./drift { Drift, Laps }
 import ./figure { Figure }
 import ./geometry { Curve, Line, Point, mix, point, traced }
-import ./palette { Dye }
 import ./yardage { Stamp }
 
 // `trough` and `bottom` are heights on the cloth, and a peak is about `rise` above its trough.

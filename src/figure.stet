@@ -1,8 +1,8 @@
 // Everything that can be drawn. A figure can move, but it has no way to fade or to change its dye.
+import ./colorways { Dye }
 import ./day { Minute }
 import ./geometry { Bounds, Line, Point, Pose, mix, point }
 import ./motion { Track }
-import ./palette { Dye }
 
 pub type Paint = fill(Dye) | stroke(Dye, width: F64) | dots(Dye, width: F64, pitch: F64)
 

@@ -41,13 +41,13 @@ pub fn circle(center: Point, radius: F64) -> Line {
 // Rounds off a closed outline, by cutting its corners three times.
 pub fn rounded(take outline: Line) -> Line {
   for _ in 0..3 {
-    var cut = Line()
+    var beveled = Line()
     for i, corner in outline {
       next = outline[(i + 1) % outline.size]
-      cut.extend([mix(corner, next, 0.25), mix(corner, next, 0.75)])
+      beveled.extend([mix(corner, next, 0.25), mix(corner, next, 0.75)])
     }
 
-    outline = cut
+    outline = beveled
   }
 
   outline

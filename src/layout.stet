@@ -1,5 +1,5 @@
-// How a piece is cut from the endless cloth. A block of whole repeats is centered in it, as large
-// as fits, and the cloth carries on around the block to the edges.
+// Which part of the endless cloth a piece shows. A block of whole repeats is centered in it, as
+// large as fits, and the cloth carries on around the block to the edges.
 import ./geometry { Point, point, tenths }
 import ./yardage { Repeats, Window }
 
@@ -13,7 +13,7 @@ pub table Unit | suffix: Str {
 
 pub data Dimensions { width: Side, height: Side, unit: Unit = :pixels }
 
-pub const usual = Dimensions { width: 1200, height: 800 }
+pub const usual_size = Dimensions { width: 1200, height: 800 }
 
 pub Dimensions is Shown {
   fn text(self) -> Text { "{@width}x{@height}{@unit.suffix}" }
@@ -47,7 +47,7 @@ pub fn Layout.of(size: Dimensions, repeats: Repeats) -> Layout? {
   claim (result is not none)
     == (2 * size.width * repeats <= 16 * 3 * size.height
       and 3 * size.height * repeats <= 16 * 2 * size.width)
-  claim if result is some(cut) { cut.size == size and cut.repeats == repeats }
+  claim if result is some(layout) { layout.size == size and layout.repeats == repeats }
 
   if size.is_too_long(repeats) { none } else { Layout { size, repeats } }
 }

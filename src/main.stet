@@ -2,9 +2,9 @@ import cli
 import io
 import system
 import ./cloth { Cloth }
+import ./colorways { Colorway }
 import ./day
-import ./layout { Dimensions, Layout }
-import ./palette { Palette }
+import ./layout { Dimensions, Layout, usual_size }
 import ./svg
 import ./yardage
 
@@ -13,11 +13,11 @@ data Options {
   // which cloth to make
   seed: u64 = 1,
   // use this colorway instead of the seed's own
-  colorway: Palette?,
+  colorway: Colorway?,
   // center a block of N by N repeats, as large as fits
   repeats: yardage.Repeats = 1,
   // W by H pixels, or millimeters as WxHmm: each 1 to 20000, and 16 repeats at most
-  size: Dimensions = layout.usual,
+  size: Dimensions = usual_size,
   // make a still of this time on the cloth's clock: 0:00 to 23:59, or oasis for 5:30
   at: day.Time?,
   // save to this file instead of printing
@@ -40,7 +40,7 @@ fn too_long() -> cli.Error {
 // cli lists the choices after a wrong name, but not if it's missing or starts with a dash.
 fn with_colorways_listed(take e: cli.Error) -> cli.Error {
   if e.name == "--colorway" and e.reason is :missing_value | :value_starts_with_dash {
-    names = Palette.all.map(colorway => colorway.name).join(", ")
+    names = Colorway.all.map(colorway => colorway.name).join(", ")
     cli.invalid("dunes", "--colorway has to be one of {system.unquoted_line(names)}")
   } else {
     e
@@ -52,9 +52,9 @@ fn main() -> u8 {
     return cli.report(with_colorways_listed(e))
   }
 
-  cut = Layout.of(options.size, options.repeats) else return cli.report(too_long())
-  picture = svg.document(Cloth(options.seed), cut, options.at, options.colorway)
-  io.save_or_print(options.out?.path(), add => add(picture)) catch e {
+  layout = Layout.of(options.size, options.repeats) else return cli.report(too_long())
+  piece = svg.document(Cloth(options.seed), layout, options.at, options.colorway)
+  io.save_or_print(options.out?.path(), add => add(piece)) catch e {
     return io.report(1, "dunes: {e}")
   }
 

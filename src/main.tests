@@ -110,17 +110,17 @@ pub fn saved(arguments: Str) -> Text {
 }
 
 // Checks the piece's size, its repeat's width and the cloth beside and above its block.
-fn confirm_cut(text: Str, size: (Int, Int), unit: Str, repeat: F64, margin: (F64, F64)) {
+fn confirm_layout(text: Str, size: (Int, Int), unit: Str, repeat: F64, margin: (F64, F64)) {
   expect text.contains("/svg' width='{size.0}{unit}' height='{size.1}{unit}' ")
   print = Print.read(text)
   expect (print.size * (repeat / 1800) - point(F64(size.0), F64(size.1))).length() < 1e-9
   expect (print.origin * (repeat / 1800) - point(margin.0, margin.1)).length() < 1e-9
 }
 
-test "cuts a piece for a screen" with scenarios {
+test "makes a piece for a screen" with scenarios {
   with_tool(() => {
     screen = saved("--seed 1 --size 1920x1080")
-    confirm_cut(screen, (1920, 1080), "", 1620, (150, 0))
+    confirm_layout(screen, (1920, 1080), "", 1620, (150, 0))
     expect screen.contains("<animate")
     expect run_command("--size 1200x800") == run_command("")
   })
@@ -135,15 +135,15 @@ test "makes stills of the oasis, for fabric and for a phone" with scenarios {
       ("--size 1080x1920 --repeats 6", "21:00", 0.0, (1080, 1920), "", 180.0, 600.0),
     ] {
       still = saved("{arguments} --at {time}")
-      confirm_cut(still, size, unit, repeat, (0, margin))
+      confirm_layout(still, size, unit, repeat, (0, margin))
       expect not still.contains("<animate")
       Print.read(still).confirm_still_of(Print.read(saved(arguments)), seconds)
     }
   })
 }
 
-// Each colorway, and a seed that had its colors before they could be chosen.
-const colorways = [("market", 2), ("kola", 4), ("lagoon", 23), ("hibiscus", 7), ("harmattan", 8)]
+// Each colorway, and a seed whose own colorway it is.
+const lenders = [("market", 2), ("kola", 4), ("lagoon", 23), ("hibiscus", 7), ("harmattan", 8)]
 
 // Checks that a piece is the plain one in another seed's colors.
 fn confirm_colorway(arguments: Str, name: Str, lender: Int) {
@@ -155,7 +155,7 @@ fn confirm_colorway(arguments: Str, name: Str, lender: Int) {
 test "each name gives the colors of its seed" with scenarios {
   set_time_limit(120s)
   with_tool(() => {
-    for (name, seed) in colorways { confirm_colorway("--seed 7", name, seed) }
+    for (name, seed) in lenders { confirm_colorway("--seed 7", name, seed) }
   })
 }
 
@@ -170,7 +170,7 @@ test "a colorway works with stills, sizes and repeats" with scenarios {
 test "naming a seed's own colorway changes nothing" with scenarios {
   set_time_limit(120s)
   with_tool(() => {
-    for (name, seed) in colorways {
+    for (name, seed) in lenders {
       expect saved("--seed {seed} --colorway {name}") == saved("--seed {seed}")
     }
   })
@@ -206,7 +206,7 @@ test "refuses any other colorway, lists the five and touches no file" with scena
 test "the help lists the colorways, and doesn't offer to take several" with scenarios {
   with_tool(() => {
     help = run_command("--help").stdout
-    expect help.contains("--colorway NAME") and colorways.all(((name, _)) => help.contains(name))
+    expect help.contains("--colorway NAME") and lenders.all(((name, _)) => help.contains(name))
     expect not help.contains("repeated") and not help.contains("last")
   })
 }

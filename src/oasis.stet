@@ -2,10 +2,10 @@
 // times, so that the three spans of dunes can share them out evenly as ornament.
 import random { Rng }
 import ./chance
+import ./colorways { Dye }
 import ./cuts { Cut }
 import ./day
 import ./geometry { Point, Pose, mix, point }
-import ./palette { Dye }
 import ./road { Road }
 
 pub data Kind { cut: Cut, dye: Dye }

@@ -41,7 +41,7 @@ test "the first hundred seeds give the cloths that they always have" {
   set_time_limit(120s)
   var sum: u32 = 0
   for seed in 0..100 {
-    sum = crc.crc32(sum, svg.document(Cloth(u64(seed)), viewer.cut_for(1)))
+    sum = crc.crc32(sum, svg.document(Cloth(u64(seed)), viewer.layout_for(1)))
   }
 
   expect sum == 0xffb5077e

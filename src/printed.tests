@@ -607,11 +607,13 @@ test "a piece shows the seed's one endless cloth" (
   expect piece.ground == tile.ground and piece.is_mirrored == tile.is_mirrored
 
   // A scene of one repeat wraps around, and so stands for the endless cloth.
-  (cut, endless) = (Scene(piece, ms), Scene(tile, ms))
+  (shown, endless) = (Scene(piece, ms), Scene(tile, ms))
   inside = Bounds { low: point(0.013, 0.017), high: piece.size - point(0.013, 0.017) }
   corners = inside.corners()
   edges = List.filled_by(400, i => mix(corners[i % 4], corners[(i + 1) % 4], F64(i / 4) / 101))
-  for at in edges + spread_over(inside) { expect cut.color(at) == endless.color(at - piece.origin) }
+  for at in edges + spread_over(inside) {
+    expect shown.color(at) == endless.color(at - piece.origin)
+  }
 }
 
 // From three until eight in the morning, when the patches travel and the calf turns.
@@ -623,7 +625,7 @@ test "a still is the moving cloth at that moment" (seed: u64, any_time: Time, bu
 
   // The last two are halfway through the calf's turns.
   for minutes in [any_time.since_midnight, busy, 5 * 60 + 6, 6 * 60 + 31] {
-    still = svg.document(designed, viewer.cut_for(1), Time { since_midnight: minutes })
+    still = svg.document(designed, viewer.layout_for(1), Time { since_midnight: minutes })
     Print.read(still).confirm_still_of(moving, F64((minutes - 21 * 60).floor_mod(24 * 60)) / 24)
   }
 }

@@ -2,40 +2,40 @@
 // This is plain text because an Html template refuses data in an animation's `values`. Only
 // numbers and the program's own words go in, so nothing needs escaping.
 import ./cloth { Cloth }
+import ./colorways { Colorway }
 import ./day { Time }
 import ./figure { Figure, Paint }
 import ./geometry { Line, Point, point, tenths, units }
-import ./layout { Layout }
+import ./layout { Layout, usual_size }
 import ./motion { Track }
-import ./palette { Palette }
 
-// Given a time, it writes a still. Given a colorway, it uses that in place of the cloth's own.
-pub fn document(cloth: Cloth, cut: Layout, at: Time? = none, colorway: Palette? = none) -> Text {
-  palette = colorway else cloth.palette
-  (width, height) = (cut.extent().x, cut.extent().y)
-  unit = cut.size.unit.suffix
-  size = "width='{cut.size.width}{unit}' height='{cut.size.height}{unit}'"
+// Given a time, it writes a still. A colorway that's `named` takes the place of the cloth's own.
+pub fn document(cloth: Cloth, layout: Layout, at: Time? = none, named: Colorway? = none) -> Text {
+  colorway = named else cloth.colorway
+  (width, height) = (layout.extent().x, layout.extent().y)
+  unit = layout.size.unit.suffix
+  size = "width='{layout.size.width}{unit}' height='{layout.size.height}{unit}'"
 
   // Cloths that are pasted into one page share its ids, so each id begins with its piece's name.
-  var piece = "dunes{cloth.seed}x{cut.repeats}"
-  if cut.size != layout.usual { piece.add("-{cut.size}") }
+  var piece = "dunes{cloth.seed}x{layout.repeats}"
+  if layout.size != usual_size { piece.add("-{layout.size}") }
   if at is some(time) { piece.add("-at{time.since_midnight}") }
-  if palette != cloth.palette { piece.add("-{palette.name}") }
+  if colorway != cloth.colorway { piece.add("-{colorway.name}") }
 
   // Stamps run past the edges, where a frame of another shape would show them, so the piece is
   // clipped. The cotton runs past too, or its own soft edge would leave a hairline between tiles.
   ground = "x='{-width}' y='{-height}' width='{3 * width}' height='{3 * height}'"
 
   // Two copies on a page both get the first one's clipPath, which stops working if that copy is
-  // hidden. So a style makes the same cut with no id. The clipPath is for viewers that ignore it.
+  // hidden. So a style makes the same trim with no id. The clipPath is for viewers that ignore it.
   trim = "clip-path='url(#{piece})' style='clip-path:inset(0) view-box'"
   var out = """
     <svg xmlns='http://www.w3.org/2000/svg' {size} viewBox='0 0 {width} {height}'>
     <title>An Hour Behind the Dunes, no. {cloth.seed}</title>
     <clipPath id='{piece}'><rect width='{width}' height='{height}'/></clipPath>
     <g {trim}>
-    <rect {ground} fill='#{palette.color(:cotton)}'/>
-    <g stroke-linecap='round' stroke-linejoin='round'{placement(cloth, cut)}>
+    <rect {ground} fill='#{colorway.color(:cotton)}'/>
+    <g stroke-linecap='round' stroke-linejoin='round'{placement(cloth, layout)}>
 
     """
 
@@ -45,8 +45,8 @@ pub fn document(cloth: Cloth, cut: Layout, at: Time? = none, colorway: Palette? 
   for i, stamp in cloth.stamps {
     id = "{piece}s{i}"
     drawn = if at is some(time) { stamp.figure.frozen(time.into_loop()) } else { stamp.figure }
-    out.add("<defs><symbol id='{id}' {neutral}>{element(drawn, palette)}</symbol></defs>\n")
-    for (x, y) in stamp.offsets(cut.window()) {
+    out.add("<defs><symbol id='{id}' {neutral}>{element(drawn, colorway)}</symbol></defs>\n")
+    for (x, y) in stamp.offsets(layout.window()) {
       out.add("<use href='#{id}' x='{x * tenths}' y='{y * tenths}'/>\n")
     }
   }
@@ -54,15 +54,15 @@ pub fn document(cloth: Cloth, cut: Layout, at: Time? = none, colorway: Palette? 
   out + "</g>\n</g>\n</svg>\n"
 }
 
-pub proof fn own_colorway_changes_nothing(cloth: Cloth, cut: Layout, at: Time?) {
-  claim document(cloth, cut, at, cloth.palette) == document(cloth, cut, at)
+pub proof fn own_colorway_changes_nothing(cloth: Cloth, layout: Layout, at: Time?) {
+  claim document(cloth, layout, at, cloth.colorway) == document(cloth, layout, at)
 }
 
 // Centers the block. The view box can't do that, since the trim's style needs it to start at 0.
-fn placement(cloth: Cloth, cut: Layout) -> Text {
-  margin = cut.margin()
+fn placement(cloth: Cloth, layout: Layout) -> Text {
+  margin = layout.margin()
   if cloth.is_mirrored {
-    " transform='matrix(-1 0 0 1 {cut.extent().x - margin.x} {margin.y})'"
+    " transform='matrix(-1 0 0 1 {layout.extent().x - margin.x} {margin.y})'"
   } else if margin != point(0, 0) {
     " transform='matrix(1 0 0 1 {margin.x} {margin.y})'"
   } else {
@@ -74,30 +74,30 @@ fn placement(cloth: Cloth, cut: Layout) -> Text {
 // an animation, which then lags and stutters. `initial` costs Chromium less per frame than `none`.
 const no_transitions = "style='transition:initial!important'"
 
-fn element(figure: Figure, palette: Palette) -> Text {
+fn element(figure: Figure, colorway: Colorway) -> Text {
   match figure {
-    :mark(lines, paint) => "<path {attributes(paint, palette)} d='{lines.map(path).join("")}'/>"
-    :group(parts) => parts.map(part => element(part, palette)).join("\n")
+    :mark(lines, paint) => "<path {attributes(paint, colorway)} d='{lines.map(path).join("")}'/>"
+    :group(parts) => parts.map(part => element(part, colorway)).join("\n")
     :placed(pose, inner) => {
       transform = "translate({pair(pose.at)}) rotate({decimal(pose.angle)})"
-      "<g transform='{transform}'>{element(inner, palette)}</g>"
+      "<g transform='{transform}'>{element(inner, colorway)}</g>"
     }
-    :sliding(track, inner) => moving("translate", track, element(inner, palette), pair)
-    :turning(track, inner) => moving("rotate", track, element(inner, palette), decimal)
+    :sliding(track, inner) => moving("translate", track, element(inner, colorway), pair)
+    :turning(track, inner) => moving("rotate", track, element(inner, colorway), decimal)
     :bending(track, paint) => {
       shapes = track.values().map(path)
       animation = "<animate attributeName='d' {timing(track)} values='{shapes.join(";")}'/>"
-      "<path {attributes(paint, palette)} d='{shapes[0]}' {no_transitions}>{animation}</path>"
+      "<path {attributes(paint, colorway)} d='{shapes[0]}' {no_transitions}>{animation}</path>"
     }
   }
 }
 
-fn attributes(paint: Paint, palette: Palette) -> Text {
+fn attributes(paint: Paint, colorway: Colorway) -> Text {
   match paint {
-    :fill(dye) => "fill='#{palette.color(dye)}'"
-    :stroke(dye, width) => stroke(palette.color(dye), width)
+    :fill(dye) => "fill='#{colorway.color(dye)}'"
+    :stroke(dye, width) => stroke(colorway.color(dye), width)
     :dots(dye, width, pitch) =>
-      "{stroke(palette.color(dye), width)} stroke-dasharray='0 {units(pitch)}'"
+      "{stroke(colorway.color(dye), width)} stroke-dasharray='0 {units(pitch)}'"
   }
 }
 

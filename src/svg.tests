@@ -1,7 +1,7 @@
+import ./colorways { Dye }
 import ./geometry { line }
 import ./layout { Dimensions }
 import ./motion { Keyframe }
-import ./palette { Dye }
 import ./viewer
 import ./yardage { Repeats, Stamp }
 
@@ -27,26 +27,26 @@ test "every track lasts a minute and repeats forever" {
 
 test "a colorway swaps each dye for its own, and changes nothing else" (
   seed: u64,
-  colorway: Palette,
+  colorway: Colorway,
   repeats: Repeats,
   size: Dimensions,
   at: Time?,
 ) {
   set_time_limit(120s)
   designed = Cloth(seed)
-  cut = Layout.of(size, repeats) else viewer.cut_for(repeats)
-  var expected = viewer.unnamed(document(designed, cut, at))
+  layout = Layout.of(size, repeats) else viewer.layout_for(repeats)
+  var expected = viewer.unnamed(document(designed, layout, at))
   for dye in Dye.all {
-    expected = expected.replace("#{designed.palette.color(dye)}", "#{colorway.color(dye)}")
+    expected = expected.replace("#{designed.colorway.color(dye)}", "#{colorway.color(dye)}")
   }
 
-  expect viewer.unnamed(document(designed, cut, at, colorway)) == expected
+  expect viewer.unnamed(document(designed, layout, at, colorway)) == expected
 }
 
 test "no two colorways of a piece share an id" {
   designed = Cloth(7)
-  names = Palette.all.map(
-    colorway => viewer.piece_name(document(designed, viewer.cut_for(1), none, colorway))
+  names = Colorway.all.map(
+    colorway => viewer.piece_name(document(designed, viewer.layout_for(1), none, colorway))
   )
   expect Set.of(names).size == 5
 }
@@ -54,8 +54,8 @@ test "no two colorways of a piece share an id" {
 test "two stills within one hour share no id" {
   designed = Cloth(7)
   (early, late) = (Time { since_midnight: 5 * 60 + 5 }, Time { since_midnight: 5 * 60 + 30 })
-  taken = Set.of(viewer.ids(document(designed, viewer.cut_for(1), early)))
-  others = viewer.ids(document(designed, viewer.cut_for(1), late))
+  taken = Set.of(viewer.ids(document(designed, viewer.layout_for(1), early)))
+  others = viewer.ids(document(designed, viewer.layout_for(1), late))
   expect others.size > 200 and not others.any(id => taken.has(id))
 }
 
@@ -63,9 +63,9 @@ test "two stills within one hour share no id" {
 test "no two of a day's stills share an id, with each other or with the moving piece" {
   dash = Stamp { figure: :mark([line([(0, 0), (3, 4)])], :stroke(:rose, 2)), pitch: :each_repeat }
   plain = Cloth { ..Cloth(7), stamps: List.filled(12, dash) }
-  var ids = Set.of(viewer.ids(document(plain, viewer.cut_for(1))))
+  var ids = Set.of(viewer.ids(document(plain, viewer.layout_for(1))))
   for minutes in 0..1440 {
-    ids.extend(viewer.ids(document(plain, viewer.cut_for(1), Time { since_midnight: minutes })))
+    ids.extend(viewer.ids(document(plain, viewer.layout_for(1), Time { since_midnight: minutes })))
   }
 
   // Each piece has an id for its trim, and one for each stamp.

@@ -3,7 +3,7 @@
 // picture.
 import ./cloth { Cloth }
 import ./geometry { Line, Point, point }
-import ./layout { Dimensions, Layout }
+import ./layout { Dimensions, Layout, usual_size }
 import ./svg
 import ./yardage { Repeats }
 
@@ -259,12 +259,12 @@ pub fn Block.motions(self) -> List<Motion> { @node.motions() }
 // where on the piece the blocks' offsets are measured from.
 pub data Print { size: Point, origin: Point, ground: Color, is_mirrored: Bool, blocks: List<Block> }
 
-pub fn cut_for(repeats: Repeats, size: Dimensions = layout.usual) -> Layout {
+pub fn layout_for(repeats: Repeats, size: Dimensions = usual_size) -> Layout {
   Layout.of(size, repeats) else panic("{size} is too long")
 }
 
-pub fn Print.new(seed: u64, repeats: Repeats = 1, size: Dimensions = layout.usual) -> Print {
-  Print.read(svg.document(Cloth(seed), cut_for(repeats, size)))
+pub fn Print.new(seed: u64, repeats: Repeats = 1, size: Dimensions = usual_size) -> Print {
+  Print.read(svg.document(Cloth(seed), layout_for(repeats, size)))
 }
 
 pub fn Print.read(text: Str) -> Print {

@@ -21,7 +21,7 @@ def points(path):
 
 def check_nothing_fades(text):
     assert not re.search(r"opacity|visibility|display|<set|<mask|<script|<style", text)
-    # The only cut is the one at the edges, and check_trimmed says that it hides none of the piece.
+    # The only clip is the trim at the edges, and check_trimmed says that it hides none of the piece.
     assert text.count("<clipPath") == text.count("clip-path=") == 1
     styles = re.findall(r"style='([^']*)'", text)
     assert styles[0] == "clip-path:inset(0) view-box" and len(styles) == text.count("style=")
@@ -35,7 +35,7 @@ def check_nothing_fades(text):
 
 
 def check_trimmed(text, size=(1200, 800), unit=""):
-    """All that's painted is cut to one still rectangle, which is exactly the piece."""
+    """All that's painted is trimmed to one still rectangle, which is exactly the piece."""
     svg = ET.fromstring(text)
     assert [e.tag for e in svg] == [f"{SVG}title", f"{SVG}clipPath", f"{SVG}g"], "it isn't trimmed"
     _, edges, painted = svg

@@ -23,7 +23,7 @@ async function draw(text, seconds, repeats) {
     animation.remove();
   });
 
-  // A shape that an edge cuts is antialiased differently, so lift the trim and leave a margin.
+  // A shape that crosses an edge is antialiased differently, so lift the trim and leave a margin.
   // framed.py checks that the trim changes nothing inside the edges.
   const trimmed = svg.querySelector("[clip-path]");
   for (const name of ["clip-path", "style"]) trimmed.removeAttribute(name);

@@ -11,7 +11,7 @@ table hue_of(dye: Dye) -> Hue {
 }
 
 test "in every colorway, each dye looks like its name and unlike the other dyes" {
-  (colorway, dye) = (each(Palette.all), each(Dye.all))
+  (colorway, dye) = (each(Colorway.all), each(Dye.all))
   expect Color(colorway.color(dye)).hue() == hue_of(dye)
   expect Dye.all.count(other => colorway.color(other) == colorway.color(dye)) == 1
 }

@@ -3,7 +3,7 @@
 // `lamp` is the palest ochre, `shoot` a light green and `blush` a light rose.
 pub type Dye = cotton | indigo | dusk | haze | ochre | lamp | green | shoot | rose | blush
 
-pub table Palette | cotton: Str | indigo: Str | dusk: Str | haze: Str | ochres: (Str, Str)
+pub table Colorway | cotton: Str | indigo: Str | dusk: Str | haze: Str | ochres: (Str, Str)
     | greens: (Str, Str) | roses: (Str, Str) {
   market    | "f4e8cc" | "151c4d" | "283a82" | "7f95cf" | ("e0951c", "ffdf6b") | ("1f9a66", "7cc98a") | ("d94f70", "f2a0a4")
   kola      | "f0ddb4" | "1c1745" | "38327c" | "958dc9" | ("d9831f", "ffd965") | ("5f9c3a", "a9cb6a") | ("cf4a5e", "ee9c8e")
@@ -13,7 +13,7 @@ pub table Palette | cotton: Str | indigo: Str | dusk: Str | haze: Str | ochres: 
 }
 
 // Returns six hexadecimal digits.
-pub fn Palette.color(self, dye: Dye) -> Str {
+pub fn Colorway.color(self, dye: Dye) -> Str {
   match dye {
     :cotton => @cotton
     :indigo => @indigo
