@@ -27,9 +27,9 @@ pub fn Cloth.new(seed: u64) -> Cloth {
   near = Row(edit rng, :near)
   camels = caravan.muster(edit rng, road)
   hand = Hand(edit rng)
-  pieces = oasis.lay_out(edit rng, road)
+  slots = oasis.lay_out(edit rng, road)
   design = Ornament(edit rng, great.drift, road)
-  loose = patches.scatter(pieces, design)
+  loose = patches.scatter(slots, design)
 
   var stamps = great.stamps() + road.stamps() + middle.stamps() + near.stamps() + border.stamps()
   stamps.push(design.medallions())

@@ -77,12 +77,12 @@ test "the SVG shows the cloth that was designed" (seed: u64) {
   set_time_limit(120s)
   (designed, print) = (Cloth(seed), Print(seed))
   expect print.ground == Color(designed.colorway.color(:cotton))
-  expect print.is_mirrored == designed.is_mirrored and print.blocks.size == designed.stamps.size
+  expect print.is_mirrored == designed.is_mirrored and print.stamps.size == designed.stamps.size
   for i, stamp in designed.stamps {
-    expect print.blocks[i].offsets
+    expect print.stamps[i].offsets
       == stamp.offsets(viewer.layout_for(1).window()).map(((x, y)) => point(F64(x), F64(y)))
     for hour in [0, 1, 6, 8, 9, 11, 17, 24] {
-      (meant, shown) = (shapes(stamp.figure, hour * 2500), print.blocks[i].shapes(hour * 2500))
+      (meant, shown) = (shapes(stamp.figure, hour * 2500), print.stamps[i].shapes(hour * 2500))
       expect shown.map(shape => shape.ink)
         == meant.map(shape => ink_of(shape.paint, designed.colorway))
       for j, shape in meant {
@@ -107,10 +107,10 @@ test "the caravan has just passed the oasis, and only the smallest camel looks b
   set_time_limit(120s)
   var rng = random.new(seed)
   sand = Road(edit rng)
-  place = Bounds.around(oasis.lay_out(edit rng, sand).map(piece => piece.pose.at))
+  place = Bounds.around(oasis.lay_out(edit rng, sand).map(slot => slot.pose.at))
   camels = caravan.muster(edit rng, sand)
-    .map(beast => Figure.sliding(sand.drift.sand(), beast.figure(sand)))
-  boxes = camels.map(beast => Bounds.around(shapes(beast, 20_000).flat_map(shape => shape.points)))
+    .map(camel => Figure.sliding(sand.drift.sand(), camel.figure(sand)))
+  boxes = camels.map(camel => Bounds.around(shapes(camel, 20_000).flat_map(shape => shape.points)))
 
   expect 0 < boxes[0].low.x - place.high.x < 160
   for i in 1..camels.size {

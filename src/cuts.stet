@@ -34,7 +34,7 @@ pub const frond_length = 112.0
 pub type Leaf = smooth | toothed | lobed
 pub type Carving = lozenge | cross | ring | chevrons
 
-// How one cloth's blocks were carved.
+// How the carver of one cloth shaped its patches.
 pub data Hand { leaf: Leaf, bow: F64, carving: Carving }
 
 pub fn Hand.new(edit rng: Rng) -> Hand {

@@ -1,5 +1,5 @@
-// Lays out a seed's lost place, piece by piece. Each kind of piece is used a multiple of three
-// times, so that the three spans of dunes can share them out evenly as ornament.
+// Lays out a seed's lost place, as a slot for each patch. Each kind of patch is used a multiple of
+// three times, so that the three spans of dunes can share them out evenly as ornament.
 import random { Rng }
 import ./chance
 import ./colorways { Dye }
@@ -9,7 +9,9 @@ import ./geometry { Point, Pose, mix, point }
 import ./road { Road }
 
 pub data Kind { cut: Cut, dye: Dye }
-pub data Piece { kind: Kind, pose: Pose }
+
+// Where the oasis needs a patch of this kind.
+pub data Slot { kind: Kind, pose: Pose }
 
 // The stretch of the cloth that the oasis stands on.
 const left = 185.0
@@ -38,15 +40,15 @@ fn Feature.width(self) -> F64 {
   }
 }
 
-// Later pieces lie over earlier ones.
-pub fn lay_out(edit rng: Rng, road: Road) -> List<Piece> {
+// The patches in later slots lie over those in earlier ones.
+pub fn lay_out(edit rng: Rng, road: Road) -> List<Slot> {
   plan = chance.pick(edit rng, plans)
   facing = chance.pick(edit rng, [1.0, -1.0])
   var gap = right - left
   for feature in plan { gap -= feature.width() }
   gap /= F64(plan.size)
 
-  var built = List<Piece>(), grown = List<Piece>(), x = if facing > 0 { left } else { right }
+  var built = List<Slot>(), grown = List<Slot>(), x = if facing > 0 { left } else { right }
   for feature in plan {
     half = facing * (feature.width() + gap) / 2
     base = footing(road, x + half, feature.width())
@@ -69,41 +71,41 @@ fn footing(road: Road, x: F64, width: F64) -> Point {
   point(x, geometry.Bounds.around(crest).high.y + 5)
 }
 
-fn piece(cut: Cut, dye: Dye, at: Point, angle: F64 = 0.0) -> Piece {
-  Piece { kind: Kind { cut, dye }, pose: Pose { at, angle } }
+fn slot(cut: Cut, dye: Dye, at: Point, angle: F64 = 0.0) -> Slot {
+  Slot { kind: Kind { cut, dye }, pose: Pose { at, angle } }
 }
 
-// Lays pieces end to end along a line.
-fn strung(cut: Cut, dye: Dye, from: Point, to: Point, count: Size) -> List<Piece> {
+// Lays slots end to end along a line.
+fn strung(cut: Cut, dye: Dye, from: Point, to: Point, count: Size) -> List<Slot> {
   List.filled_by(
     count,
-    i => piece(cut, dye, mix(from, to, (F64(i) + 0.5) / F64(count)), heading(from, to)),
+    i => slot(cut, dye, mix(from, to, (F64(i) + 0.5) / F64(count)), heading(from, to)),
   )
 }
 
 fn heading(from: Point, to: Point) -> F64 { (to.x - from.x).atan2(from.y - to.y).to_degrees() }
 
-fn palm(edit rng: Rng, base: Point, pairs: Size, lean: F64) -> List<Piece> {
+fn palm(edit rng: Rng, base: Point, pairs: Size, lean: F64) -> List<Slot> {
   height = F64(2 * pairs) * chance.between(edit rng, 25, 28)
   reach = lean * chance.between(edit rng, 28, 50)
   trunk = geometry.traced(2 * pairs, t => base + point(reach * t * t, -height * t))
-  var pieces = List<Piece>()
-  for i in 1..trunk.size { pieces += strung(:cup, :ochre, trunk[i - 1], trunk[i], 1) }
+  var slots = List<Slot>()
+  for i in 1..trunk.size { slots += strung(:cup, :ochre, trunk[i - 1], trunk[i], 1) }
 
   crown = trunk[trunk.size - 1]
   for i in 0..pairs {
     spread = 22 + 104 * F64(i) / F64(pairs - 1)
     tilt = reach / 5 + chance.between(edit rng, -4, 4)
-    pieces.push(piece(:left_frond, :green, crown, tilt - spread))
-    pieces.push(piece(:right_frond, :shoot, crown, tilt + spread))
+    slots.push(slot(:left_frond, :green, crown, tilt - spread))
+    slots.push(slot(:right_frond, :shoot, crown, tilt + spread))
   }
 
   for i in 0..pairs {
     bunched = point(0, 12).turned(360 * F64(i) / F64(pairs))
-    pieces.push(piece(:date, :rose, crown + point(0, 8) + bunched))
+    slots.push(slot(:date, :rose, crown + point(0, 8) + bunched))
   }
 
-  pieces
+  slots
 }
 
 // `towers` is how many bricks high each of the six columns is. The door and the domes are placed in
@@ -132,55 +134,53 @@ fn Building.elevation(self, edit rng: Rng) -> Elevation {
   drawn
 }
 
-fn house(edit rng: Rng, base: Point) -> List<Piece> {
+fn house(edit rng: Rng, base: Point) -> List<Slot> {
   elevation = chance.pick(edit rng, Building.all).elevation(edit rng)
   across = point(chance.pick(edit rng, [course, -course]), 0)
   up = point(0, -course)
   corner = base - across * 3
   roof = chance.pick(edit rng, [Dye.ochre, Dye.green])
 
-  var pieces = List<Piece>()
+  var slots = List<Slot>()
   (gore, gores) = if elevation.domes.size == 1 { (Cut.narrow_gore, 18) } else { (Cut.wide_gore, 9) }
   for dome in elevation.domes {
     column = dome.floor().to_int() else panic("a dome is over a column")
     center = corner + across * dome + up * (F64(elevation.towers[column]) + 0.1)
     for i in 0..gores {
-      pieces.push(piece(gore, roof, center, 180 * (F64(i) + 0.5) / F64(gores) - 90))
+      slots.push(slot(gore, roof, center, 180 * (F64(i) + 0.5) / F64(gores) - 90))
     }
   }
 
   for column, bricks in elevation.towers {
     foot = corner + across * (F64(column) + 0.5)
     top = foot + up * F64(bricks)
-    pieces += strung(:brick, :rose, foot, top, bricks)
+    slots += strung(:brick, :rose, foot, top, bricks)
     for i in -1..=1 {
-      pieces.push(piece(:spike, :blush, top + point(F64(i) * course / 3, -12)))
+      slots.push(slot(:spike, :blush, top + point(F64(i) * course / 3, -12)))
     }
   }
 
-  pieces + doorway(corner + across * elevation.door)
+  slots + doorway(corner + across * elevation.door)
 }
 
 // Squares and disks overlap into an arch, and rays fan out over the sand as its light.
-fn doorway(sill: Point) -> List<Piece> {
-  var pieces = List<Piece>()
+fn doorway(sill: Point) -> List<Slot> {
+  var slots = List<Slot>()
   for i in 0..18 {
     side = F64(i) / 8.5 - 1
-    pieces.push(piece(:ray, :lamp, sill + point(21 * side, 3), 180 - 48 * side))
+    slots.push(slot(:ray, :lamp, sill + point(21 * side, 3), 180 - 48 * side))
   }
 
   for rise in [32.0, 40.0, 48.0] {
-    pieces.push(piece(:great_square, :green, sill - point(0, rise)))
+    slots.push(slot(:great_square, :green, sill - point(0, rise)))
   }
 
-  for rise in [72.0, 78.0, 84.0] {
-    pieces.push(piece(:great_disk, :green, sill - point(0, rise)))
-  }
+  for rise in [72.0, 78.0, 84.0] { slots.push(slot(:great_disk, :green, sill - point(0, rise))) }
 
-  for rise in [22.0, 40.0, 58.0] { pieces.push(piece(:square, :lamp, sill - point(0, rise))) }
-  for rise in [72.0, 78.0, 84.0] { pieces.push(piece(:disk, :lamp, sill - point(0, rise))) }
+  for rise in [22.0, 40.0, 58.0] { slots.push(slot(:square, :lamp, sill - point(0, rise))) }
+  for rise in [72.0, 78.0, 84.0] { slots.push(slot(:disk, :lamp, sill - point(0, rise))) }
 
-  pieces
+  slots
 }
 
 type Hoist = lintel | gable | arch
@@ -194,52 +194,50 @@ fn Hoist.corners(self) -> List<(Point, Size)> {
   }
 }
 
-fn well(edit rng: Rng, base: Point) -> List<Piece> {
+fn well(edit rng: Rng, base: Point) -> List<Slot> {
   hoist = chance.pick(edit rng, Hoist.all)
-  var pieces = List<Piece>()
+  var slots = List<Slot>()
   for side in [-1.0, 1.0] {
     var from = base + point(side * 46, -64)
     for (corner, rods) in hoist.corners() {
       to = base + point(side * corner.x, corner.y)
-      pieces += strung(:rod, :ochre, from, to, rods)
+      slots += strung(:rod, :ochre, from, to, rods)
       from = to
     }
   }
 
   for row, count in [4, 5, 4, 5] {
     for i in 0..count {
-      pieces.push(
-        piece(:stone, :blush, base + point(23 * centered(i, count), -8 - 17.5 * F64(row)))
-      )
+      slots.push(slot(:stone, :blush, base + point(23 * centered(i, count), -8 - 17.5 * F64(row))))
     }
   }
 
   pulley = base - point(0, 152)
   bucket = pulley + point(0, 56)
   for i in 0..9 {
-    pieces.push(piece(:bead, :ochre, pulley + point(0, 9).turned(40 * F64(i))))
+    slots.push(slot(:bead, :ochre, pulley + point(0, 9).turned(40 * F64(i))))
   }
 
-  pieces += strung(:bead, :ochre, pulley + point(0, 12), bucket, 9)
+  slots += strung(:bead, :ochre, pulley + point(0, 12), bucket, 9)
   for i in -1..=1 {
-    pieces.push(piece(:stud, :green, bucket + point(4 * F64(i), 0), 12 * F64(i)))
+    slots.push(slot(:stud, :green, bucket + point(4 * F64(i), 0), 12 * F64(i)))
   }
 
-  pieces
+  slots
 }
 
-fn pool(edit rng: Rng, shore: Point) -> List<Piece> {
-  var pieces = List<Piece>()
+fn pool(edit rng: Rng, shore: Point) -> List<Slot> {
+  var slots = List<Slot>()
   for row, count in [3, 4, 5, 4, 2] {
     slide = chance.between(edit rng, -12, 12)
     for i in 0..count {
-      pieces.push(
-        piece(:ripple, :green, shore + point(slide + 60 * centered(i, count), 17 * F64(row)))
+      slots.push(
+        slot(:ripple, :green, shore + point(slide + 60 * centered(i, count), 17 * F64(row)))
       )
     }
   }
 
-  pieces
+  slots
 }
 
 // How many places the item is from the middle of its row.

@@ -1,4 +1,4 @@
-// Hides the oasis in plain sight. Each span of dunes gets a third of every kind of piece, and shows
+// Hides the oasis in plain sight. Each span of dunes gets a third of every kind of patch, and shows
 // them in rings, as a sun, a flower and a wheel, or in a chain along the road.
 import math { pi }
 import random { Rng }
@@ -49,7 +49,7 @@ const sun_center = point(22, 174)
 const flower_center = point(135, 522)
 const wheel_center = point(435, 556)
 
-// Returns where the `index`th of a span's `count` pieces of this cut lies.
+// Returns where the `index`th of a span's `count` patches of this cut lies.
 pub fn Ornament.home(self, cut: Cut, index: Size, count: Size) -> Pose {
   on = F64(index) / F64(count)
   between = (F64(index) + 0.5) / F64(count)

@@ -5,7 +5,7 @@ import ./drift { Drift }
 import ./figure { Figure }
 import ./geometry { Line, Point, Pose, point }
 import ./motion { Keyframe, Track }
-import ./oasis { Kind, Piece }
+import ./oasis { Kind, Slot }
 import ./ornament { Motif, Ornament }
 import ./yardage { Stamp }
 
@@ -16,23 +16,23 @@ const return_hour = day.dawn + 2
 // `home` is measured on the sand that `drift` moves, and `place`, in the oasis, on the cloth.
 pub data Patch { kind: Kind, drift: Drift, home: Pose, place: Pose }
 
-// Gives every piece of the oasis a home in the ornament. The kinds stay in the oasis's order.
-pub fn scatter(pieces: [Piece], design: Ornament) -> List<Patch> {
-  claim result.size == pieces.size
+// Makes a patch for every slot, with a home in the ornament. The kinds stay in the oasis's order.
+pub fn scatter(slots: [Slot], design: Ornament) -> List<Patch> {
+  claim result.size == slots.size
   claim every patch in result {
     identical(patch.drift, design.drift(ornament.motif(patch.kind.cut)))
   }
 
   var patches = List<Patch>()
-  groups = pieces.group_by(piece => piece.kind)
+  groups = slots.group_by(slot => slot.kind)
   for kind, alike in groups {
-    invariant patches.size == pieces.count(piece => not _rest.has(piece.kind))
+    invariant patches.size == slots.count(slot => not _rest.has(slot.kind))
 
-    prove alike.size == pieces.count(piece => piece.kind == kind)
+    prove alike.size == slots.count(slot => slot.kind == kind)
 
     // Pairing them off from left to right keeps the journeys short.
     drift = design.drift(ornament.motif(kind.cut))
-    places = alike.map(piece => piece.pose).sorted_by(place => place.at.x)
+    places = alike.map(slot => slot.pose).sorted_by(place => place.at.x)
     nearest = homes(kind, alike.size, design).map(home => beside_oasis(home, drift))
     spec before = patches.size
     for i, home in nearest.sorted_by(each => each.at.x) {

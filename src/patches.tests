@@ -1,24 +1,24 @@
 import random
 import ./road { Road }
 
-fn print_for(seed: u64) -> (List<Piece>, List<Patch>) {
+fn patches_for(seed: u64) -> (List<Slot>, List<Patch>) {
   var rng = random.new(seed)
   sand = Road(edit rng)
-  pieces = oasis.lay_out(edit rng, sand)
+  slots = oasis.lay_out(edit rng, sand)
   dunes = Drift(edit rng, 3)
-  (pieces, scatter(pieces, Ornament(edit rng, dunes, sand)))
+  (slots, scatter(slots, Ornament(edit rng, dunes, sand)))
 }
 
-test "the ornament has exactly the oasis's kinds of piece" (seed: u64) {
-  (pieces, loose) = print_for(seed)
-  expect loose.size == pieces.size
-  for kind, alike in pieces.group_by(piece => piece.kind) {
+test "the ornament has exactly the oasis's kinds of patch" (seed: u64) {
+  (slots, loose) = patches_for(seed)
+  expect loose.size == slots.size
+  for kind, alike in slots.group_by(slot => slot.kind) {
     expect loose.count(patch => patch.kind == kind) == alike.size
   }
 }
 
 test "a patch is a little off where its outline was an hour ago" (seed: u64) {
-  for patch in print_for(seed).1 {
+  for patch in patches_for(seed).1 {
     for frame in patch.route().frames {
       if 15_000 < frame.ms < 27_500 { continue }  // It's away at the oasis.
       outline = patch.home.at + patch.drift.sand_at(frame.ms / 2500 - 1)
@@ -35,15 +35,15 @@ fn before_dawn<T: Copy + Equal>(track: Track<T>) -> T? {
 }
 
 test "for the whole hour before dawn, the patches are the oasis and nothing else" (seed: u64) {
-  (pieces, loose) = print_for(seed)
-  var missing = copy pieces
+  (slots, loose) = patches_for(seed)
+  var missing = copy slots
   for patch in loose {
     at = before_dawn(patch.route()) else panic("it's still sliding")
     angle = before_dawn(patch.bearing()) else panic("it's still turning")
     found = missing.find_where(
-      piece => piece.kind == patch.kind
-        and piece.pose.at == at
-        and (piece.pose.angle - angle).to_radians().cos() > 0.999999
+      slot => slot.kind == patch.kind
+        and slot.pose.at == at
+        and (slot.pose.angle - angle).to_radians().cos() > 0.999999
     )
     _ = missing.swap_remove(found else panic("it's no part of the oasis"))
   }

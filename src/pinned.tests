@@ -53,9 +53,9 @@ test "outside the calf's turns, every shape is where it always has been" {
   set_time_limit(120s)
   var sum: u32 = 0
   for seed in [1, 7, 8] {
-    for block in Print(u64(seed)).blocks {
+    for stamp in Print(u64(seed)).stamps {
       for ms in [0, 19_999, 20_625, 21_250, 23_375, 24_417, 44_375] {
-        for shape in block.shapes(ms) {
+        for shape in stamp.shapes(ms) {
           var points = shape.points.map(at => "{at.x.to_fixed(3)} {at.y.to_fixed(3)}").sorted()
           points.dedup()
           sum = crc.crc32(sum, "{shape.ink.color} {shape.ink.width else 0} {points}")

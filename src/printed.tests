@@ -7,14 +7,14 @@ import ./geometry { Bounds, Line, Point, mix, point }
 import ./layout { Dimensions }
 import ./scene { Scene, box_of, encloses, points_in, spread_over }
 import ./svg
-import ./viewer { Block, Hue, Print, Shape }
+import ./viewer { Stamp, Hue, Print, Shape }
 import ./yardage { Repeats }
 
 const hour_ms = 2500
 
 type Instant = Int where 0 <= it <= 60_000
 
-fn is_patch(block: Block) -> Bool { block.motions() == [:slide, :turn] }
+fn is_patch(stamp: Stamp) -> Bool { stamp.motions() == [:slide, :turn] }
 
 // From eight in the morning, round the end of the loop, to three at night.
 type AtHome = Int where 27_500 <= it <= 75_000
@@ -24,9 +24,9 @@ test "at least a quarter of every patch can be seen by day" (seed: u64, moment: 
   set_time_limit(120s)
   (print, ms) = (Print(seed), moment % 60_000)
   view = Scene(print, ms)
-  expect print.blocks.count(is_patch) > 200
-  for i, block in print.blocks {
-    if is_patch(block) { expect view.share_seen(i, block.shapes(ms)[0]) >= 0.25 }
+  expect print.stamps.count(is_patch) > 200
+  for i, stamp in print.stamps {
+    if is_patch(stamp) { expect view.share_seen(i, stamp.shapes(ms)[0]) >= 0.25 }
   }
 }
 
@@ -40,25 +40,25 @@ fn perimeter(outline: Line) -> F64 {
 }
 
 // A patch at one moment. Left and right fronds aren't told apart.
-data Piece { cut: Cut, shape: Shape, box: Bounds, block: Size }
+data PrintedPatch { cut: Cut, shape: Shape, box: Bounds, stamp: Size }
 
-fn pieces(print: Print, ms: Int) -> List<Piece> {
+fn patches_at(print: Print, ms: Int) -> List<PrintedPatch> {
   hand = Hand { leaf: :smooth, bow: 20, carving: :ring }
   samples = Cut.all.filter(cut => cut != :right_frond).map(cut => (cut, hand.outline(cut)))
-  var found = List<Piece>()
-  for i, block in print.blocks {
-    if not is_patch(block) { continue }
-    shape = copy block.shapes(ms)[0]
+  var found = List<PrintedPatch>()
+  for i, stamp in print.stamps {
+    if not is_patch(stamp) { continue }
+    shape = copy stamp.shapes(ms)[0]
     alike = samples.filter(((_, outline)) => outline.size == shape.points.size)
     nearest = alike.min_by(((_, outline)) => (perimeter(outline) - perimeter(shape.points)).abs())
     cut = nearest?.0 else panic("a patch is of no known cut")
-    found.push(Piece { cut, shape, box: box_of([shape]), block: i })
+    found.push(PrintedPatch { cut, shape, box: box_of([shape]), stamp: i })
   }
 
   found
 }
 
-fn box_around(parts: [Piece]) -> Bounds { box_of(parts.map(piece => piece.shape)) }
+fn box_around(parts: [PrintedPatch]) -> Bounds { box_of(parts.map(patch => patch.shape)) }
 
 fn Scene.share_of(self, hue: Hue, points: [Point]) -> F64 {
   F64(points.count(at => @color(at).hue() == hue)) / F64(points.size)
@@ -66,16 +66,16 @@ fn Scene.share_of(self, hue: Hue, points: [Point]) -> F64 {
 
 fn area(low: Point, high: Point) -> Line { spread_over(Bounds { low, high }) }
 
-// Whether most of what the pieces cover shows in this hue.
-fn Scene.shows(self, hue: Hue, parts: [Piece]) -> Bool {
-  @share_of(hue, parts.flat_map(piece => points_in(piece.shape))) > 0.5
+// Whether most of what the patches cover shows in this hue.
+fn Scene.shows(self, hue: Hue, parts: [PrintedPatch]) -> Bool {
+  @share_of(hue, parts.flat_map(patch => points_in(patch.shape))) > 0.5
 }
 
 test "for the hour before dawn, every patch stands still in one place" (seed: u64, ms: BeforeDawn) {
   set_time_limit(120s)
   print = Print(seed)
-  oasis = pieces(print, ms)
-  expect oasis == pieces(print, 20_000) and oasis == pieces(print, 22_500)
+  oasis = patches_at(print, ms)
+  expect oasis == patches_at(print, 20_000) and oasis == patches_at(print, 22_500)
   box = box_around(oasis)
   expect 0 < box.low.x and box.high.x < 1100 and 350 < box.low.y and box.high.y < 1000
 }
@@ -84,7 +84,7 @@ test "the oasis has a doorway that's lit, in a wall" (seed: u64, ms: BeforeDawn)
   set_time_limit(120s)
   print = Print(seed)
   view = Scene(print, ms)
-  door = box_around(pieces(print, ms).filter(piece => piece.cut is :square | :disk))
+  door = box_around(patches_at(print, ms).filter(patch => patch.cut is :square | :disk))
   size = door.high - door.low
   expect size.x < 50 and 2 * size.x < size.y < 3 * size.x
   expect view.share_of(:glow, area(door.low, door.high)) > 0.75
@@ -101,10 +101,10 @@ test "the oasis has a doorway that's lit, in a wall" (seed: u64, ms: BeforeDawn)
 test "the oasis has a well, with a bucket that hangs from a hoist" (seed: u64, ms: BeforeDawn) {
   set_time_limit(120s)
   print = Print(seed)
-  (view, oasis) = (Scene(print, ms), pieces(print, ms))
+  (view, oasis) = (Scene(print, ms), patches_at(print, ms))
   [wall, hoist, bucket] = [(Cut.stone, Hue.rose), (:rod, :ochre), (:stud, :green)].map(
     ((cut, hue)) => {
-      parts = oasis.filter(piece => piece.cut == cut)
+      parts = oasis.filter(patch => patch.cut == cut)
       expect view.shows(hue, parts)
       box_around(parts)
     }
@@ -120,8 +120,8 @@ fn touch(a: Bounds, b: Bounds) -> Bool {
 }
 
 // Follows the cups down from a point, for as long as each touches the one before.
-fn trunk_below(top: Point, cups: [Piece]) -> List<Piece> {
-  var reached = Bounds { low: top, high: top }, trunk = List<Piece>()
+fn trunk_below(top: Point, cups: [PrintedPatch]) -> List<PrintedPatch> {
+  var reached = Bounds { low: top, high: top }, trunk = List<PrintedPatch>()
   for cup in cups.sorted_by(each => each.box.high.y) {
     if touch(cup.box, reached) {
       reached = cup.box
@@ -138,11 +138,11 @@ test "the oasis has palms, each with a green crown and a trunk down to the road"
 ) {
   set_time_limit(120s)
   print = Print(seed)
-  (view, oasis) = (Scene(print, ms), pieces(print, ms))
-  cups = oasis.filter(piece => piece.cut == :cup)
+  (view, oasis) = (Scene(print, ms), patches_at(print, ms))
+  cups = oasis.filter(patch => patch.cut == :cup)
 
   // A frond's outline begins at its stalk.
-  fronds = oasis.filter(piece => piece.cut == :left_frond)
+  fronds = oasis.filter(patch => patch.cut == :left_frond)
   crowns = fronds.group_by(frond => "{frond.shape.points[0]}").values()
   expect crowns.size >= 3
   for crown in crowns {
@@ -158,38 +158,45 @@ type RoadAtRest = Int where 20_000 <= it <= 21_500
 test "no corner of the house or the well hangs in the air" (seed: u64, ms: RoadAtRest) {
   set_time_limit(120s)
   print = Print(seed)
-  road = print.blocks.filter(is_on_the_dunes)
-      .map(block => copy block.shapes(ms)[0])
+  road = print.stamps.filter(is_on_the_dunes)
+      .map(stamp => copy stamp.shapes(ms)[0])
       .first_where(shape => 750 < box_of([shape]).low.y < 930)
     else panic("there's no road")
-  oasis = pieces(print, ms)
+  oasis = patches_at(print, ms)
   for cut in [Cut.brick, Cut.stone] {
-    wall = box_around(oasis.filter(piece => piece.cut == cut))
+    wall = box_around(oasis.filter(patch => patch.cut == cut))
     expect area(point(wall.low.x, wall.high.y), wall.high)
       .all(at => [-600.0, 0.0, 600.0].any(x => encloses(road.points, at + point(x, 0))))
   }
 }
 
 // A camel at one moment. It faces the way that its mouth lies from its eye.
-data Beast { box: Bounds, skull: Shape, eye: Shape, mouth: Shape, faces_back: Bool, block: Size }
+data PrintedCamel {
+  box: Bounds,
+  skull: Shape,
+  eye: Shape,
+  mouth: Shape,
+  faces_back: Bool,
+  stamp: Size,
+}
 
 // Lists the camels from the last to the leader.
-fn camels(print: Print, ms: Int) -> List<Beast> {
-  var found = List<Beast>()
-  for i, block in print.blocks {
-    if block.motions().first_items(5) != [:slide, :bend, :bend, :bend, :bend] { continue }
-    shapes = block.shapes(ms)
+fn camels(print: Print, ms: Int) -> List<PrintedCamel> {
+  var found = List<PrintedCamel>()
+  for i, stamp in print.stamps {
+    if stamp.motions().first_items(5) != [:slide, :bend, :bend, :bend, :bend] { continue }
+    shapes = stamp.shapes(ms)
     at = shapes.find_where(shape => shape.ink.color.hue() == :night) else panic("it has no eye")
     [skull, _ear, eye, mouth] = shapes[at - 2..at + 2] else panic("a head has four parts")
     faces_back = mouth.points[0].x < middle(eye).x
-    found.push(Beast { box: box_of(shapes), skull, eye, mouth, faces_back, block: i })
+    found.push(PrintedCamel { box: box_of(shapes), skull, eye, mouth, faces_back, stamp: i })
   }
 
   expect found.size == 5
-  found.sorted_by(beast => beast.box.low.x)
+  found.sorted_by(camel => camel.box.low.x)
 }
 
-fn Beast.height(self) -> F64 { @box.high.y - @box.low.y }
+fn PrintedCamel.height(self) -> F64 { @box.high.y - @box.low.y }
 
 // The calf takes 600 ms to turn its head.
 type LookingBack = Int where 20_600 <= it <= 22_500
@@ -201,12 +208,12 @@ test "the caravan has just passed the printed oasis, and the smallest camel is s
   set_time_limit(120s)
   print = Print(seed)
   (view, line) = (Scene(print, ms), camels(print, ms))
-  expect line.map(beast => beast.faces_back) == [true, false, false, false, false]
-  expect line[1..].all(beast => line[0].height() < 0.9 * beast.height())
-  expect line.all(beast => view.share_seen(beast.block, beast.skull) > 0.5)
+  expect line.map(camel => camel.faces_back) == [true, false, false, false, false]
+  expect line[1..].all(camel => line[0].height() < 0.9 * camel.height())
+  expect line.all(camel => view.share_seen(camel.stamp, camel.skull) > 0.5)
 
   // A palm may lean over the calf's back, so this goes by what reaches the road.
-  standing = box_around(pieces(print, 20_000).filter(piece => piece.box.high.y > 820))
+  standing = box_around(patches_at(print, 20_000).filter(patch => patch.box.high.y > 820))
   arriving = camels(print, 20_000)
   expect 0 < arriving[0].box.low.x - standing.high.x < 200 and arriving[4].box.high.x < 1800
 }
@@ -218,7 +225,7 @@ test "the calf soon walks clear of a frond that hangs over its muzzle" {
   print = Print(u64(seed))
   for (ms, share) in [(20_600, at_first), (20_800, 0.5), (21_500, 0.9)] {
     calf = camels(print, ms)[0]
-    expect Scene(print, ms).share_seen(calf.block, calf.skull) > share
+    expect Scene(print, ms).share_seen(calf.stamp, calf.skull) > share
   }
 }
 
@@ -236,7 +243,7 @@ fn area_inside(outline: Line) -> F64 {
 test "the calf's head turns smoothly, and keeps its eye, its mouth and nearly all its area" {
   set_time_limit(120s)
   whole = Print(each(1, 7))
-  print = Print { ..whole, blocks: camels(whole, 0).map(beast => whole.blocks[beast.block]) }
+  print = Print { ..whole, stamps: camels(whole, 0).map(camel => whole.stamps[camel.stamp]) }
   usual = camels(print, 0)[0]
   var before = camels(print, 19_900)[0]
   for ms in 19_905..24_500 by 5 {
@@ -254,8 +261,8 @@ test "the road can be seen under every camel's feet" (seed: u64, ms: Instant) {
   set_time_limit(120s)
   print = Print(seed)
   view = Scene(print, ms)
-  for beast in camels(print, ms) {
-    below = area(point(beast.box.low.x, beast.box.high.y + 5), beast.box.high + point(0, 15))
+  for camel in camels(print, ms) {
+    below = area(point(camel.box.low.x, camel.box.high.y + 5), camel.box.high + point(0, 15))
     expect view.share_of(:blue, below) > 0.5
   }
 }
@@ -266,9 +273,9 @@ test "the camels walk on all day, and face ahead but for that one look" (seed: u
   var before = camels(print, 0)
   for ms in 1250..=60_000 by 1250 {
     line = camels(print, ms)
-    for i, beast in line {
-      expect beast.box.high.x > before[i].box.high.x or (i == 0 and ms == 21_250)
-      expect beast.faces_back == (i == 0 and 20_000 < ms < 25_000)
+    for i, camel in line {
+      expect camel.box.high.x > before[i].box.high.x or (i == 0 and ms == 21_250)
+      expect camel.faces_back == (i == 0 and 20_000 < ms < 25_000)
     }
 
     before = line
@@ -280,16 +287,16 @@ test "a rope runs from each bearer's muzzle to the rump of the next" (seed: u64,
   set_time_limit(120s)
   print = Print(seed)
   (view, line) = (Scene(print, ms), camels(print, ms))
-  ropes = print.blocks
-    .filter(block => block.motions() == [:slide, :bend])
-    .map(block => copy block.shapes(ms)[0])
+  ropes = print.stamps
+    .filter(stamp => stamp.motions() == [:slide, :bend])
+    .map(stamp => copy stamp.shapes(ms)[0])
     .sorted_by(rope => rope.points[0].x)
   expect ropes.size == 3
   for i, rope in ropes {
     (led, leader) = (line[i + 1], line[i + 2])
     (halter, crupper) = (rope.points[0], rope.points[rope.points.size - 1])
     expect encloses(led.skull.points, halter) and halter.x > middle(led.skull).x
-    expect print.blocks[leader.block].shapes(ms).any(part => encloses(part.points, crupper))
+    expect print.stamps[leader.stamp].shapes(ms).any(part => encloses(part.points, crupper))
     expect crupper.x < leader.box.low.x + 40
 
     // A patch may cross it on the way to the oasis, or back.
@@ -302,8 +309,8 @@ test "a rope runs from each bearer's muzzle to the rump of the next" (seed: u64,
 // The hours at which the patches are at home in the ornament. Hour 0 is the same as hour 24.
 fn is_at_home(hour: Int) -> Bool { hour <= 6 or hour >= 11 }
 
-// Where a rigid block has got to.
-fn place(block: Block, ms: Int) -> Point { block.shapes(ms)[0].points[0] }
+// Where a rigid stamp has got to.
+fn place(stamp: Stamp, ms: Int) -> Point { stamp.shapes(ms)[0].points[0] }
 
 // Returns how far one outline is from another of the same shape and bearing, or else none.
 fn gap(from: Line, to: Line) -> Point? {
@@ -322,18 +329,18 @@ fn is_a_little_off(color: Line, outline: Line) -> Bool {
   3 < (off - point((off.x / 1800).round() * 1800, 0)).length() < 8
 }
 
-fn is_dyed(block: Block) -> Bool {
-  block.shapes(0).all(shape => shape.ink.color.hue() is :ochre | :green | :rose)
+fn is_dyed(stamp: Stamp) -> Bool {
+  stamp.shapes(0).all(shape => shape.ink.color.hue() is :ochre | :green | :rose)
 }
 
 // Whatever slides as a whole, below the band of hours.
-fn is_on_the_dunes(block: Block) -> Bool {
-  block.motions() == [:slide] and box_of(block.shapes(0)).high.y > 100
+fn is_on_the_dunes(stamp: Stamp) -> Bool {
+  stamp.motions() == [:slide] and box_of(stamp.shapes(0)).high.y > 100
 }
 
-fn is_outlines(block: Block) -> Bool {
-  is_on_the_dunes(block)
-    and block.shapes(0)
+fn is_outlines(stamp: Stamp) -> Bool {
+  is_on_the_dunes(stamp)
+    and stamp.shapes(0)
       .all(shape => shape.ink.width is not none and shape.points.first() == shape.points.last())
 }
 
@@ -345,17 +352,17 @@ fn days_travel(top: F64) -> Int {
 
 test "the dunes and all their outlines rest for most of each hour, and then step on" (seed: u64) {
   set_time_limit(120s)
-  sand = Print(seed).blocks.filter(block => is_on_the_dunes(block) and not is_dyed(block))
+  sand = Print(seed).stamps.filter(stamp => is_on_the_dunes(stamp) and not is_dyed(stamp))
   var ways = List<List<Int>>()
-  for block in sand {
+  for stamp in sand {
     steps = List.filled_by(24, hour => {
-      (from, to) = (place(block, hour * hour_ms), place(block, (hour + 1) * hour_ms))
-      expect (place(block, hour * hour_ms + 1500) - from).length() < 0.01
+      (from, to) = (place(stamp, hour * hour_ms), place(stamp, (hour + 1) * hour_ms))
+      expect (place(stamp, hour * hour_ms + 1500) - from).length() < 0.01
       (to.x - from.x).round().to_int() else panic("a step is finite")
     })
 
     expect steps.all(step => step >= 10)
-    expect steps.sum() == days_travel(box_of(block.shapes(0)).low.y)
+    expect steps.sum() == days_travel(box_of(stamp.shapes(0)).low.y)
     ways.push_unique(steps)
   }
 
@@ -375,7 +382,7 @@ test "no bare cotton opens between the rows as they shift" (seed: u64, ms: Insta
 
 test "each wash is an hour behind its dune, and fits it only in the hour before dawn" (seed: u64) {
   set_time_limit(120s)
-  layers = Print(seed).blocks.filter(is_on_the_dunes)
+  layers = Print(seed).stamps.filter(is_on_the_dunes)
   expect layers.count(is_dyed) == 3
   for wash in layers.filter(is_dyed) {
     color = wash.shapes(0)[0].points
@@ -407,11 +414,11 @@ test "the washes, and the outlines that the patches have left, can be seen" (
   set_time_limit(120s)
   print = Print(seed)
   view = Scene(print, ms)
-  for i, block in print.blocks {
-    if not is_on_the_dunes(block) { continue }
-    shapes = block.shapes(ms)
-    if is_dyed(block) { expect shapes.all(shape => view.share_seen(i, shape) > 0.25) }
-    if is_outlines(block) {
+  for i, stamp in print.stamps {
+    if not is_on_the_dunes(stamp) { continue }
+    shapes = stamp.shapes(ms)
+    if is_dyed(stamp) { expect shapes.all(shape => view.share_seen(i, shape) > 0.25) }
+    if is_outlines(stamp) {
       corners = shapes.map(shape => shape.points[0])
       expect 2 * corners.count(at => view.color(at) == shapes[0].ink.color) > corners.size
     }
@@ -421,11 +428,11 @@ test "the washes, and the outlines that the patches have left, can be seen" (
 test "each patch has an outline of its own, and is an hour behind it" (seed: u64) {
   set_time_limit(120s)
   print = Print(seed)
-  loose = print.blocks.filter(is_patch)
-  drawn = print.blocks.filter(is_outlines)
+  loose = print.stamps.filter(is_patch)
+  drawn = print.stamps.filter(is_outlines)
   for hour in 1..=24 {
     if not is_at_home(hour) { continue }
-    var outlines = drawn.flat_map(block => block.shapes((hour - 1) * hour_ms))
+    var outlines = drawn.flat_map(stamp => stamp.shapes((hour - 1) * hour_ms))
     for patch in loose {
       color = patch.shapes(hour * hour_ms)[0].points
       found = outlines.find_where(outline => is_a_little_off(color, outline.points))
@@ -449,13 +456,13 @@ test "each ring of outlines is printed on a medallion" (seed: u64, ms: BeforeDaw
 
   // A medallion is a fill that's as wide as it's high, and nearly half a dune across.
   var medallions = List<Shape>()
-  for i, block in print.blocks {
-    if not is_on_the_dunes(block) { continue }
-    for shape in block.shapes(ms) {
+  for i, stamp in print.stamps {
+    if not is_on_the_dunes(stamp) { continue }
+    for shape in stamp.shapes(ms) {
       size = box_of([shape]).high - box_of([shape]).low
       if shape.ink.width is none and 220 < size.x < 300 and (size.x - size.y).abs() < 12 {
         expect shape.ink.color.hue() is :night | :blue and view.share_seen(i, shape) > 0.25
-        expect block.offsets.has(block.offsets[0] + point(600, 0))
+        expect stamp.offsets.has(stamp.offsets[0] + point(600, 0))
         medallions.push(shape)
       }
     }
@@ -464,8 +471,8 @@ test "each ring of outlines is printed on a medallion" (seed: u64, ms: BeforeDaw
   expect medallions.size == 3
 
   // The chain runs along the road, and has no medallion.
-  rings = print.blocks.filter(is_outlines)
-    .map(block => block.shapes(ms).map(middle))
+  rings = print.stamps.filter(is_outlines)
+    .map(stamp => stamp.shapes(ms).map(middle))
     .filter(centers => centers[0].y < 750)
   expect rings.size == 3
   for centers in rings {
@@ -487,9 +494,9 @@ test "the band has a star or a sun for each hour, and the spot is on the present
 ) {
   set_time_limit(120s)
   print = Print(seed)
-  band = print.blocks.filter(block => box_of(block.shapes(0)).high.y < 45)
-  [row] = band.filter(block => block.shapes(0).size == 24) else panic("there's one row of signs")
-  [spot] = band.filter(block => block.motions() == [:slide]) else panic("there's one spot")
+  band = print.stamps.filter(stamp => box_of(stamp.shapes(0)).high.y < 45)
+  [row] = band.filter(stamp => stamp.shapes(0).size == 24) else panic("there's one row of signs")
+  [spot] = band.filter(stamp => stamp.motions() == [:slide]) else panic("there's one spot")
   signs = row.shapes(0).sorted_by(sign => middle(sign).x)
   for i, sign in signs {
     o_clock = (21 + i) % 24
@@ -505,7 +512,7 @@ test "the band has a star or a sun for each hour, and the spot is on the present
 
 // The veins are printed over everything else, and they keep still.
 fn veins(print: Print) -> List<Line> {
-  last = print.blocks[print.blocks.size - 1]
+  last = print.stamps[print.stamps.size - 1]
   expect last.motions().is_empty() and last.shapes(0).size > 100
   expect last.shapes(0).all(shape => shape.ink.width is some(width) and 0 < width < 2)
   last.shapes(0).map(shape => shape.points)
@@ -514,7 +521,10 @@ fn veins(print: Print) -> List<Line> {
 // Where the palms' trunks stand and lean. Even the very same oasis would have other heights on
 // another road, and other fronds from another carver's hand.
 fn trunks(print: Print) -> List<F64> {
-  pieces(print, 20_000).filter(piece => piece.cut == :cup).map(piece => piece.box.low.x).sorted()
+  patches_at(print, 20_000)
+    .filter(patch => patch.cut == :cup)
+    .map(patch => patch.box.low.x)
+    .sorted()
 }
 
 type Bit = Int where 0 <= it < 64
@@ -531,14 +541,14 @@ test "every bit of the seed changes all the veins, and the oasis's place" (seed:
 // Checks that whatever reaches the piece from another repeat is printed on it.
 fn confirm_covered(print: Print, ms: Int) {
   piece = Bounds { low: point(0, 0) - print.origin, high: print.size - print.origin }
-  for block in print.blocks {
-    expect not block.offsets.is_empty()
+  for stamp in print.stamps {
+    expect not stamp.offsets.is_empty()
 
     // Impressions overlap in the same order on both sides of an edge.
-    expect block.offsets == block.offsets.sorted_by(at => (at.y, at.x))
-    printed = Set.of(block.offsets.map(at => (at.x.bits(), at.y.bits())))
-    box = box_of(block.shapes(ms))
-    for first in block.offsets.first_items(3) {
+    expect stamp.offsets == stamp.offsets.sorted_by(at => (at.y, at.x))
+    printed = Set.of(stamp.offsets.map(at => (at.x.bits(), at.y.bits())))
+    box = box_of(stamp.shapes(ms))
+    for first in stamp.offsets.first_items(3) {
       for row in -2..19 {
         for column in -4..21 {
           at = first + point(F64(1800 * column), F64(1200 * row))

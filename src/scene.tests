@@ -2,8 +2,8 @@
 import ./geometry { Bounds, Line, Point, point }
 import ./viewer { Color, Ink, Print, Shape }
 
-// One impression of a shape. `block` says which of the print's blocks it's from.
-type Mark { shape: Shape, block: Size, box: Bounds }
+// One impression of a shape. `stamp` says which of the print's stamps it's from.
+type Mark { shape: Shape, stamp: Size, box: Bounds }
 
 // Each square of the picture lists the marks that may reach it, from the lowest to the highest.
 pub type Scene {
@@ -19,17 +19,17 @@ fn square(length: F64) -> Int {
 
 pub fn Scene.new(print: Print, ms: Int) -> Scene {
   var scene = Scene { size: print.size, ground: print.ground, marks: [], squares: Map() }
-  for i, block in print.blocks {
-    shapes = block.shapes(ms)
-    for offset in block.offsets {
-      for shape in shapes { scene.stamp(shape, print.origin + offset, i) }
+  for i, stamp in print.stamps {
+    shapes = stamp.shapes(ms)
+    for offset in stamp.offsets {
+      for shape in shapes { scene.add(shape, print.origin + offset, i) }
     }
   }
 
   scene
 }
 
-fn Scene.stamp(edit self, shape: Shape, offset: Point, block: Size) {
+fn Scene.add(edit self, shape: Shape, offset: Point, stamp: Size) {
   moved = Shape { ink: shape.ink, points: shape.points.map(at => at + offset) }
   box = box_of([moved])
   for x in square(max(box.low.x, 0))..=square(min(box.high.x, @size.x)) {
@@ -38,7 +38,7 @@ fn Scene.stamp(edit self, shape: Shape, offset: Point, block: Size) {
     }
   }
 
-  @marks.push(Mark { shape: moved, block, box })
+  @marks.push(Mark { shape: moved, stamp, box })
 }
 
 pub fn box_of(shapes: [Shape]) -> Bounds {
@@ -100,15 +100,15 @@ fn Mark.covers(self, at: Point) -> Bool {
   }
 }
 
-// Looks at the highest mark at a point, among those of the blocks before `below`. A point beyond an
+// Looks at the highest mark at a point, among those of the stamps before `below`. A point beyond an
 // edge is looked for where it comes in at the other.
 fn Scene.top(self, anywhere: Point, below: Int = Int.max_value()) -> (Color, Size?) {
   laps = point((anywhere.x / @size.x).floor(), (anywhere.y / @size.y).floor())
   at = anywhere - point(laps.x * @size.x, laps.y * @size.y)
   near = @squares.get((square(at.x), square(at.y))) else return (@ground, none)
-  found = near.last_where(i => @marks[i].block < below and @marks[i].covers(at))
+  found = near.last_where(i => @marks[i].stamp < below and @marks[i].covers(at))
     else return (@ground, none)
-  (@marks[found].shape.ink.color, @marks[found].block)
+  (@marks[found].shape.ink.color, @marks[found].stamp)
 }
 
 pub fn Scene.color(self, at: Point) -> Color { @top(at).0 }
@@ -138,13 +138,13 @@ pub fn points_in(shape: Shape) -> Line {
   panic("a shape has next to no area")
 }
 
-// Returns how much of a block's filled shape can be seen. It's seen where the block is on top, and
+// Returns how much of a stamp's filled shape can be seen. It's seen where the stamp is on top, and
 // the cloth would be another color without it.
-pub fn Scene.share_seen(self, block: Size, shape: Shape) -> F64 {
+pub fn Scene.share_seen(self, stamp: Size, shape: Shape) -> F64 {
   inside = points_in(shape)
   seen = inside.count(at => {
     (color, top) = @top(at)
-    top == block and color != @top(at, below: block).0
+    top == stamp and color != @top(at, below: stamp).0
   })
 
   F64(seen) / F64(inside.size)
@@ -157,7 +157,7 @@ test "a shape isn't seen under another, or on its own color" {
     Shape { ink: Ink { color: Color(digits) }, points: box.corners() }
   })
 
-  for i, shape in shapes { scene.stamp(shape, point(0, 0), i) }
+  for i, shape in shapes { scene.add(shape, point(0, 0), i) }
   for i, share in [0.5, 0.25, 0.25] { expect (scene.share_seen(i, shapes[i]) - share).abs() < 0.02 }
   expect [10.0, 25.0, 80.0, 110.0].map(x => scene.color(point(x, 5)))
     == ["ff0000", "00ff00", "ffffff", "ff0000"].map(digits => Color(digits))

@@ -16,11 +16,11 @@ pub fn document(cloth: Cloth, layout: Layout, at: Time? = none, named: Colorway?
   unit = layout.size.unit.suffix
   size = "width='{layout.size.width}{unit}' height='{layout.size.height}{unit}'"
 
-  // Cloths that are pasted into one page share its ids, so each id begins with its piece's name.
-  var piece = "dunes{cloth.seed}x{layout.repeats}"
-  if layout.size != usual_size { piece.add("-{layout.size}") }
-  if at is some(time) { piece.add("-at{time.since_midnight}") }
-  if colorway != cloth.colorway { piece.add("-{colorway.name}") }
+  // Cloths that are pasted into one page share its ids, so each piece has its own prefix for them.
+  var prefix = "dunes{cloth.seed}x{layout.repeats}"
+  if layout.size != usual_size { prefix.add("-{layout.size}") }
+  if at is some(time) { prefix.add("-at{time.since_midnight}") }
+  if colorway != cloth.colorway { prefix.add("-{colorway.name}") }
 
   // Stamps run past the edges, where a frame of another shape would show them, so the piece is
   // clipped. The cotton runs past too, or its own soft edge would leave a hairline between tiles.
@@ -28,11 +28,11 @@ pub fn document(cloth: Cloth, layout: Layout, at: Time? = none, named: Colorway?
 
   // Two copies on a page both get the first one's clipPath, which stops working if that copy is
   // hidden. So a style makes the same trim with no id. The clipPath is for viewers that ignore it.
-  trim = "clip-path='url(#{piece})' style='clip-path:inset(0) view-box'"
+  trim = "clip-path='url(#{prefix})' style='clip-path:inset(0) view-box'"
   var out = """
     <svg xmlns='http://www.w3.org/2000/svg' {size} viewBox='0 0 {width} {height}'>
     <title>An Hour Behind the Dunes, no. {cloth.seed}</title>
-    <clipPath id='{piece}'><rect width='{width}' height='{height}'/></clipPath>
+    <clipPath id='{prefix}'><rect width='{width}' height='{height}'/></clipPath>
     <g {trim}>
     <rect {ground} fill='#{colorway.color(:cotton)}'/>
     <g stroke-linecap='round' stroke-linejoin='round'{placement(cloth, layout)}>
@@ -43,7 +43,7 @@ pub fn document(cloth: Cloth, layout: Layout, at: Time? = none, named: Colorway?
   // the <symbol>. That mustn't clip its stamp, and its style keeps the page's rules off it.
   neutral = "overflow='visible' style='all:unset!important'"
   for i, stamp in cloth.stamps {
-    id = "{piece}s{i}"
+    id = "{prefix}s{i}"
     drawn = if at is some(time) { stamp.figure.frozen(time.into_loop()) } else { stamp.figure }
     out.add("<defs><symbol id='{id}' {neutral}>{element(drawn, colorway)}</symbol></defs>\n")
     for (x, y) in stamp.offsets(layout.window()) {

@@ -35,20 +35,20 @@ test "a colorway swaps each dye for its own, and changes nothing else" (
   set_time_limit(120s)
   designed = Cloth(seed)
   layout = Layout.of(size, repeats) else viewer.layout_for(repeats)
-  var expected = viewer.unnamed(document(designed, layout, at))
+  var expected = viewer.without_prefix(document(designed, layout, at))
   for dye in Dye.all {
     expected = expected.replace("#{designed.colorway.color(dye)}", "#{colorway.color(dye)}")
   }
 
-  expect viewer.unnamed(document(designed, layout, at, colorway)) == expected
+  expect viewer.without_prefix(document(designed, layout, at, colorway)) == expected
 }
 
 test "no two colorways of a piece share an id" {
   designed = Cloth(7)
-  names = Colorway.all.map(
-    colorway => viewer.piece_name(document(designed, viewer.layout_for(1), none, colorway))
+  prefixes = Colorway.all.map(
+    colorway => viewer.id_prefix(document(designed, viewer.layout_for(1), none, colorway))
   )
-  expect Set.of(names).size == 5
+  expect Set.of(prefixes).size == 5
 }
 
 test "two stills within one hour share no id" {

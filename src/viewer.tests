@@ -11,8 +11,8 @@ type Tag { name: Str, attributes: Map<Str, Str>, children: List<Tag> = [] }
 
 fn read_tags(text: Str) -> Tag {
   var open: List<Tag> = [Tag { name: "", attributes: Map() }]
-  for piece in text.split('<') {
-    (inside, some(_)) = piece.cut('>') else continue
+  for fragment in text.split('<') {
+    (inside, some(_)) = fragment.cut('>') else continue
     if not inside.starts_with("/") { open.push(read_tag(inside.trim_suffix("/"))) }
     if inside.starts_with("/") or inside.ends_with("/") {
       closed = open.pop() else panic("a tag closes twice")
@@ -244,20 +244,20 @@ fn Node.motions(self) -> List<Motion> {
 }
 
 // A figure, and each place where it's printed.
-pub type Block { node: Node, pub readonly offsets: List<Point> }
+pub type Stamp { node: Node, pub readonly offsets: List<Point> }
 
 // The day's last moment is 60,000.
-pub fn Block.shapes(self, ms: Int) -> List<Shape> { @node.shapes(F64(ms)) }
+pub fn Stamp.shapes(self, ms: Int) -> List<Shape> { @node.shapes(F64(ms)) }
 
 // The clock's minutes fall between milliseconds.
-pub fn Block.shapes_after(self, seconds: F64) -> List<Shape> { @node.shapes(1000 * seconds) }
+pub fn Stamp.shapes_after(self, seconds: F64) -> List<Shape> { @node.shapes(1000 * seconds) }
 
-// Lists the block's animations, each before those inside it.
-pub fn Block.motions(self) -> List<Motion> { @node.motions() }
+// Lists the stamp's animations, each before those inside it.
+pub fn Stamp.motions(self) -> List<Motion> { @node.motions() }
 
 // A mirrored cloth is seen from behind, so that the wind always blows to the right. `origin` is
-// where on the piece the blocks' offsets are measured from.
-pub data Print { size: Point, origin: Point, ground: Color, is_mirrored: Bool, blocks: List<Block> }
+// where on the piece the stamps' offsets are measured from.
+pub data Print { size: Point, origin: Point, ground: Color, is_mirrored: Bool, stamps: List<Stamp> }
 
 pub fn layout_for(repeats: Repeats, size: Dimensions = usual_size) -> Layout {
   Layout.of(size, repeats) else panic("{size} is too long")
@@ -281,19 +281,19 @@ pub fn Print.read(text: Str) -> Print {
     numbers(matrix.trim_prefix("matrix(").trim_suffix(")")) else panic("a matrix has six numbers")
   expect [a.abs(), b, c, d] == [1, 0, 0, 1]
 
-  var blocks = List<Block>(), id = ""
+  var stamps = List<Stamp>(), id = ""
   for tag in pattern.children {
     if tag.name == "defs" {
-      [figure] = tag.children else panic("a block has one figure")
+      [figure] = tag.children else panic("a stamp has one figure")
       figure.confirm("symbol", "id overflow style")
       expect figure.text("overflow") == "visible"
       expect figure.text("style") == "all:unset!important"
       id = "#{figure.text("id")}"
-      blocks.push(Block { node: :group(figure.children.map(read_node)), offsets: [] })
+      stamps.push(Stamp { node: :group(figure.children.map(read_node)), offsets: [] })
     } else {
       tag.confirm("use", "href x y")
       expect tag.text("href") == id and tag.children.is_empty()
-      blocks[blocks.size - 1].offsets.push(point(tag.length("x"), tag.length("y")))
+      stamps[stamps.size - 1].offsets.push(point(tag.length("x"), tag.length("y")))
     }
   }
 
@@ -302,17 +302,17 @@ pub fn Print.read(text: Str) -> Print {
     origin: point(if a < 0 { width - x } else { x }, y) / 10,
     ground: Color(ground.text("fill")[1..]),
     is_mirrored: a < 0,
-    blocks,
+    stamps,
   }
 }
 
 // Checks a still against what a moving piece shows. Half a pixel, on a repeat 1200 wide, is 0.75.
 pub fn Print.confirm_still_of(self, moving: Print, seconds: F64) {
   expect @size == moving.size and @origin == moving.origin and @ground == moving.ground
-  expect @is_mirrored == moving.is_mirrored and @blocks.size == moving.blocks.size
-  for i, block in @blocks {
-    expect block.motions().is_empty() and block.offsets == moving.blocks[i].offsets
-    (held, played) = (block.shapes(0), moving.blocks[i].shapes_after(seconds))
+  expect @is_mirrored == moving.is_mirrored and @stamps.size == moving.stamps.size
+  for i, stamp in @stamps {
+    expect stamp.motions().is_empty() and stamp.offsets == moving.stamps[i].offsets
+    (held, played) = (stamp.shapes(0), moving.stamps[i].shapes_after(seconds))
     expect held.size == played.size
     for j, shape in held {
       expect shape.ink == played[j].ink and shape.points.size == played[j].points.size
@@ -335,13 +335,13 @@ pub fn ids(text: Str) -> List<Text> {
   text.split_text(" id='").list()[1..].map(rest => copy rest.cut('\'').0)
 }
 
-// Returns the name that each of a piece's ids begins with.
-pub fn piece_name(text: Str) -> Text { read_tags(text).children[1].text("id") }
+// Returns what each of a piece's ids begins with.
+pub fn id_prefix(text: Str) -> Text { read_tags(text).children[1].text("id") }
 
-pub fn unnamed(text: Str) -> Text { text.replace(piece_name(text), "") }
+pub fn without_prefix(text: Str) -> Text { text.replace(id_prefix(text), "") }
 
 pub fn without_colors(text: Str) -> Text {
-  var plain = unnamed(text)
+  var plain = without_prefix(text)
   for color in colors(text) { plain = plain.replace("#{color}", "#") }
   plain
 }
