@@ -1,20 +1,18 @@
 // Tests the rules in NOTES.md on the cloth that's printed. Each part is found by how it looks and
 // moves, and times are written out, so that these tests don't follow a slip in the code.
 import ./cloth { Cloth }
-import ./cuts { Cut, Hand }
+import ./cuts { Cut }
 import ./day { Time }
 import ./geometry { Bounds, Line, Point, mix, point }
 import ./layout { Dimensions }
-import ./scene { Scene, box_of, encloses, points_in, spread_over }
+import ./scene { Scene, box_of, encloses, middle, points_between, points_in, spread_over, touch }
 import ./svg
-import ./viewer { Stamp, Hue, Print, Shape }
+import ./viewer { Hue, Print, Shape, Stamp }
 import ./yardage { Repeats }
-
-const hour_ms = 2500
-
-type Instant = Int where 0 <= it <= 60_000
-
-fn is_patch(stamp: Stamp) -> Bool { stamp.motions() == [:slide, :turn] }
+import ./printed/finders {
+  BeforeDawn, Instant, PrintedPatch, box_around, hour_ms, is_on_the_dunes, is_outlines, is_patch,
+  patches_at,
+}
 
 // From eight in the morning, round the end of the loop, to three at night.
 type AtHome = Int where 27_500 <= it <= 75_000
@@ -29,42 +27,6 @@ test "at least a quarter of every patch can be seen by day" (seed: u64, moment: 
     if is_patch(stamp) { expect view.share_seen(i, stamp.shapes(ms)[0]) >= 0.25 }
   }
 }
-
-// From five until six in the morning.
-type BeforeDawn = Int where 20_000 <= it <= 22_500
-
-fn perimeter(outline: Line) -> F64 {
-  var length = 0.0
-  for i, at in outline { length += (outline[(i + 1) % outline.size] - at).length() }
-  length
-}
-
-// A patch at one moment. Left and right fronds aren't told apart.
-data PrintedPatch { cut: Cut, shape: Shape, box: Bounds, stamp: Size }
-
-fn patches_at(print: Print, ms: Int) -> List<PrintedPatch> {
-  hand = Hand { leaf: :smooth, bow: 20, carving: :ring }
-  samples = Cut.all.filter(cut => cut != :right_frond).map(cut => (cut, hand.outline(cut)))
-  var found = List<PrintedPatch>()
-  for i, stamp in print.stamps {
-    if not is_patch(stamp) { continue }
-    shape = copy stamp.shapes(ms)[0]
-    alike = samples.filter(((_, outline)) => outline.size == shape.points.size)
-    nearest = alike.min_by(((_, outline)) => (perimeter(outline) - perimeter(shape.points)).abs())
-    cut = nearest?.0 else panic("a patch is of no known cut")
-    found.push(PrintedPatch { cut, shape, box: box_of([shape]), stamp: i })
-  }
-
-  found
-}
-
-fn box_around(parts: [PrintedPatch]) -> Bounds { box_of(parts.map(patch => patch.shape)) }
-
-fn Scene.share_of(self, hue: Hue, points: [Point]) -> F64 {
-  F64(points.count(at => @color(at).hue() == hue)) / F64(points.size)
-}
-
-fn area(low: Point, high: Point) -> Line { spread_over(Bounds { low, high }) }
 
 // Whether most of what the patches cover shows in this hue.
 fn Scene.shows(self, hue: Hue, parts: [PrintedPatch]) -> Bool {
@@ -87,15 +49,20 @@ test "the oasis has a doorway that's lit, in a wall" (seed: u64, ms: BeforeDawn)
   door = box_around(patches_at(print, ms).filter(patch => patch.cut is :square | :disk))
   size = door.high - door.low
   expect size.x < 50 and 2 * size.x < size.y < 3 * size.x
-  expect view.share_of(:glow, area(door.low, door.high)) > 0.75
+  expect view.share_of(:glow, points_between(door.low, door.high)) > 0.75
 
   // The wall shows on both sides of the door's frame, and the light falls on the sand in front.
   for x in [door.low.x - 30, door.high.x + 12] {
-    expect view.share_of(:rose, area(point(x, door.high.y - 80), point(x + 18, door.high.y))) > 0.5
+    expect view.share_of(
+      :rose,
+      points_between(point(x, door.high.y - 80), point(x + 18, door.high.y)),
+    ) > 0.5
   }
 
-  expect view.share_of(:glow, area(point(door.low.x, door.high.y + 5), door.high + point(0, 45)))
-    > 0.5
+  expect view.share_of(
+    :glow,
+    points_between(point(door.low.x, door.high.y + 5), door.high + point(0, 45)),
+  ) > 0.5
 }
 
 test "the oasis has a well, with a bucket that hangs from a hoist" (seed: u64, ms: BeforeDawn) {
@@ -113,10 +80,6 @@ test "the oasis has a well, with a bucket that hangs from a hoist" (seed: u64, m
   expect wall.high.x - wall.low.x < 130
   expect wall.low.x < hoist.low.x < bucket.low.x and bucket.high.x < hoist.high.x < wall.high.x
   expect hoist.low.y < bucket.low.y and bucket.high.y < wall.low.y < hoist.high.y
-}
-
-fn touch(a: Bounds, b: Bounds) -> Bool {
-  a.low.x <= b.high.x and b.low.x <= a.high.x and a.low.y <= b.high.y and b.low.y <= a.high.y
 }
 
 // Follows the cups down from a point, for as long as each touches the one before.
@@ -165,7 +128,7 @@ test "no corner of the house or the well hangs in the air" (seed: u64, ms: RoadA
   oasis = patches_at(print, ms)
   for cut in [Cut.brick, Cut.stone] {
     wall = box_around(oasis.filter(patch => patch.cut == cut))
-    expect area(point(wall.low.x, wall.high.y), wall.high)
+    expect points_between(point(wall.low.x, wall.high.y), wall.high)
       .all(at => [-600.0, 0.0, 600.0].any(x => encloses(road.points, at + point(x, 0))))
   }
 }
@@ -262,7 +225,8 @@ test "the road can be seen under every camel's feet" (seed: u64, ms: Instant) {
   print = Print(seed)
   view = Scene(print, ms)
   for camel in camels(print, ms) {
-    below = area(point(camel.box.low.x, camel.box.high.y + 5), camel.box.high + point(0, 15))
+    below =
+      points_between(point(camel.box.low.x, camel.box.high.y + 5), camel.box.high + point(0, 15))
     expect view.share_of(:blue, below) > 0.5
   }
 }
@@ -331,17 +295,6 @@ fn is_a_little_off(color: Line, outline: Line) -> Bool {
 
 fn is_dyed(stamp: Stamp) -> Bool {
   stamp.shapes(0).all(shape => shape.ink.color.hue() is :ochre | :green | :rose)
-}
-
-// Whatever slides as a whole, below the band of hours.
-fn is_on_the_dunes(stamp: Stamp) -> Bool {
-  stamp.motions() == [:slide] and box_of(stamp.shapes(0)).high.y > 100
-}
-
-fn is_outlines(stamp: Stamp) -> Bool {
-  is_on_the_dunes(stamp)
-    and stamp.shapes(0)
-      .all(shape => shape.ink.width is not none and shape.points.first() == shape.points.last())
 }
 
 // How far the sand at this height moves in a day. The great dunes cross the whole cloth, and below
@@ -441,11 +394,6 @@ test "each patch has an outline of its own, and is an hour behind it" (seed: u64
 
     expect outlines.is_empty()
   }
-}
-
-fn middle(shape: Shape) -> Point {
-  box = box_of([shape])
-  (box.low + box.high) / 2
 }
 
 // The patches are away at this hour, so the medallions are in plain view.
@@ -652,7 +600,7 @@ test "the printed day ends looking as it began" (seed: u64) {
   for x in 0..1800 by 200 {
     for y in 0..1200 by 200 {
       corner = point(F64(x), F64(y))
-      for at in area(corner, corner + point(200, 200)) {
+      for at in points_between(corner, corner + point(200, 200)) {
         color = last.color(at)
         expect nearby.any(off => first.color(at + off) == color)
       }

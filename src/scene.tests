@@ -1,6 +1,6 @@
 // Works out what can be seen on a printed cloth at one moment.
 import ./geometry { Bounds, Line, Point, point }
-import ./viewer { Color, Ink, Print, Shape }
+import ./viewer { Color, Hue, Ink, Print, Shape }
 
 // One impression of a shape. `stamp` says which of the print's stamps it's from.
 type Mark { shape: Shape, stamp: Size, box: Bounds }
@@ -46,6 +46,15 @@ pub fn box_of(shapes: [Shape]) -> Bounds {
     (bare, spread) = (Bounds.around(shape.points), (shape.ink.width else 0) / 2)
     [bare.low - point(spread, spread), bare.high + point(spread, spread)]
   }))
+}
+
+pub fn middle(shape: Shape) -> Point {
+  box = box_of([shape])
+  (box.low + box.high) / 2
+}
+
+pub fn touch(a: Bounds, b: Bounds) -> Bool {
+  a.low.x <= b.high.x and b.low.x <= a.high.x and a.low.y <= b.high.y and b.low.y <= a.high.y
 }
 
 fn distance_to_segment(at: Point, from: Point, to: Point) -> F64 {
@@ -113,6 +122,11 @@ fn Scene.top(self, anywhere: Point, below: Int = Int.max_value()) -> (Color, Siz
 
 pub fn Scene.color(self, at: Point) -> Color { @top(at).0 }
 
+// Returns how many of the points show in this hue, from 0 to 1.
+pub fn Scene.share_of(self, hue: Hue, points: [Point]) -> F64 {
+  F64(points.count(at => @color(at).hue() == hue)) / F64(points.size)
+}
+
 // Whether nothing at all is printed at a point.
 pub fn Scene.is_bare(self, at: Point) -> Bool { @top(at).1 is none }
 
@@ -124,6 +138,8 @@ fn scattered(box: Bounds, i: Int) -> Point {
 }
 
 pub fn spread_over(box: Bounds) -> Line { List.filled_by(100, i => scattered(box, i)) }
+
+pub fn points_between(low: Point, high: Point) -> Line { spread_over(Bounds { low, high }) }
 
 // A thin shape gets as many points as any other, or a vein or two could seem to hide it.
 pub fn points_in(shape: Shape) -> Line {
