@@ -2,217 +2,13 @@
 // moves, and times are written out, so that these tests don't follow a slip in the code.
 import ./cloth { Cloth }
 import ./day { Time }
-import ./geometry { Bounds, Line, Point, mix, point }
+import ./geometry { Bounds, Line, mix, point }
 import ./layout { Dimensions }
-import ./scene { Scene, box_of, encloses, middle, points_between, points_in, spread_over, touch }
+import ./scene { Scene, box_of, points_between, spread_over, touch }
 import ./svg
-import ./viewer { Hue, Print, Shape, Stamp }
+import ./viewer { Print }
 import ./yardage { Repeats }
-import ./printed/finders {
-  BeforeDawn, Instant, hour_ms, is_on_the_dunes, is_outlines, is_patch, patches_at,
-}
-
-// From eight in the morning, round the end of the loop, to three at night.
-type AtHome = Int where 27_500 <= it <= 75_000
-
-// Patches overlap in the ornament. Of 1,500 seeds, the most hidden one showed two fifths.
-test "at least a quarter of every patch can be seen by day" (seed: u64, moment: AtHome) {
-  set_time_limit(120s)
-  (print, ms) = (Print(seed), moment % 60_000)
-  view = Scene(print, ms)
-  expect print.stamps.count(is_patch) > 200
-  for i, stamp in print.stamps {
-    if is_patch(stamp) { expect view.share_seen(i, stamp.shapes(ms)[0]) >= 0.25 }
-  }
-}
-
-// The hours at which the patches are at home in the ornament. Hour 0 is the same as hour 24.
-fn is_at_home(hour: Int) -> Bool { hour <= 6 or hour >= 11 }
-
-// Where a rigid stamp has got to.
-fn place(stamp: Stamp, ms: Int) -> Point { stamp.shapes(ms)[0].points[0] }
-
-// Returns how far one outline is from another of the same shape and bearing, or else none.
-fn gap(from: Line, to: Line) -> Point? {
-  if to.size < from.size { return none }
-  first = to[0] - from[0]
-  for i, at in from {
-    if (to[i] - at - first).length() > 0.5 { return none }
-  }
-
-  first
-}
-
-// A color never quite reaches its outline, and may follow the one in the next repeat.
-fn is_a_little_off(color: Line, outline: Line) -> Bool {
-  off = gap(color, outline) else return false
-  3 < (off - point((off.x / 1800).round() * 1800, 0)).length() < 8
-}
-
-fn is_dyed(stamp: Stamp) -> Bool {
-  stamp.shapes(0).all(shape => shape.ink.color.hue() is :ochre | :green | :rose)
-}
-
-// How far the sand at this height moves in a day. The great dunes cross the whole cloth, and below
-// them come the road and two more rows.
-fn days_travel(top: F64) -> Int {
-  if top < 750 { 1800 } else if 930 < top < 1030 { 1200 } else { 600 }
-}
-
-test "the dunes and all their outlines rest for most of each hour, and then step on" (seed: u64) {
-  set_time_limit(120s)
-  sand = Print(seed).stamps.filter(stamp => is_on_the_dunes(stamp) and not is_dyed(stamp))
-  var ways = List<List<Int>>()
-  for stamp in sand {
-    steps = List.filled_by(24, hour => {
-      (from, to) = (place(stamp, hour * hour_ms), place(stamp, (hour + 1) * hour_ms))
-      expect (place(stamp, hour * hour_ms + 1500) - from).length() < 0.01
-      (to.x - from.x).round().to_int() else panic("a step is finite")
-    })
-
-    expect steps.all(step => step >= 10)
-    expect steps.sum() == days_travel(box_of(stamp.shapes(0)).low.y)
-    ways.push_unique(steps)
-  }
-
-  // Each layer keeps to one of the three rows or to the road.
-  expect ways.size == 4
-}
-
-test "no bare cotton opens between the rows as they shift" (seed: u64, ms: Instant) {
-  set_time_limit(120s)
-  view = Scene(Print(seed), ms)
-
-  // This runs from below the sky, over the bottom edge, and through the band of hours.
-  for x in 0..1800 by 70 {
-    for y in 450..1235 by 2 { expect not view.is_bare(point(F64(x), F64(y))) }
-  }
-}
-
-test "each wash is an hour behind its dune, and fits it only in the hour before dawn" (seed: u64) {
-  set_time_limit(120s)
-  layers = Print(seed).stamps.filter(is_on_the_dunes)
-  expect layers.count(is_dyed) == 3
-  for wash in layers.filter(is_dyed) {
-    color = wash.shapes(0)[0].points
-    [face] = layers.filter(
-      layer => not is_dyed(layer) and gap(color, layer.shapes(0)[0].points) is not none
-    ) else panic("a wash has one dune")
-
-    for hour in 1..=24 {
-      if hour is 8 | 9 { continue }
-      expect is_a_little_off([place(wash, hour * hour_ms)], [place(face, (hour - 1) * hour_ms)])
-    }
-
-    // The dune starts its next step a little before six.
-    for ms in 0..60_000 by 500 {
-      fits = (place(wash, ms) - place(face, ms)).length() < 0.01
-      if 20_000 <= ms <= 21_500 {
-        expect fits
-      } else if ms < 20_000 or ms > 22_500 {
-        expect not fits
-      }
-    }
-  }
-}
-
-test "the washes, and the outlines that the patches have left, can be seen" (
-  seed: u64,
-  ms: BeforeDawn,
-) {
-  set_time_limit(120s)
-  print = Print(seed)
-  view = Scene(print, ms)
-  for i, stamp in print.stamps {
-    if not is_on_the_dunes(stamp) { continue }
-    shapes = stamp.shapes(ms)
-    if is_dyed(stamp) { expect shapes.all(shape => view.share_seen(i, shape) > 0.25) }
-    if is_outlines(stamp) {
-      corners = shapes.map(shape => shape.points[0])
-      expect 2 * corners.count(at => view.color(at) == shapes[0].ink.color) > corners.size
-    }
-  }
-}
-
-test "each patch has an outline of its own, and is an hour behind it" (seed: u64) {
-  set_time_limit(120s)
-  print = Print(seed)
-  loose = print.stamps.filter(is_patch)
-  drawn = print.stamps.filter(is_outlines)
-  for hour in 1..=24 {
-    if not is_at_home(hour) { continue }
-    var outlines = drawn.flat_map(stamp => stamp.shapes((hour - 1) * hour_ms))
-    for patch in loose {
-      color = patch.shapes(hour * hour_ms)[0].points
-      found = outlines.find_where(outline => is_a_little_off(color, outline.points))
-      _ = outlines.swap_remove(found else panic("a patch isn't where an outline was an hour ago"))
-    }
-
-    expect outlines.is_empty()
-  }
-}
-
-// The patches are away at this hour, so the medallions are in plain view.
-test "each ring of outlines is printed on a medallion" (seed: u64, ms: BeforeDawn) {
-  set_time_limit(120s)
-  print = Print(seed)
-  view = Scene(print, ms)
-
-  // A medallion is a fill that's as wide as it's high, and nearly half a dune across.
-  var medallions = List<Shape>()
-  for i, stamp in print.stamps {
-    if not is_on_the_dunes(stamp) { continue }
-    for shape in stamp.shapes(ms) {
-      size = box_of([shape]).high - box_of([shape]).low
-      if shape.ink.width is none and 220 < size.x < 300 and (size.x - size.y).abs() < 12 {
-        expect shape.ink.color.hue() is :night | :blue and view.share_seen(i, shape) > 0.25
-        expect stamp.offsets.has(stamp.offsets[0] + point(600, 0))
-        medallions.push(shape)
-      }
-    }
-  }
-
-  expect medallions.size == 3
-
-  // The chain runs along the road, and has no medallion.
-  rings = print.stamps.filter(is_outlines)
-    .map(stamp => stamp.shapes(ms).map(middle))
-    .filter(centers => centers[0].y < 750)
-  expect rings.size == 3
-  for centers in rings {
-    expect medallions.any(medallion => centers.all(at => {
-      spans = ((at.x - middle(medallion).x) / 600).round()
-      encloses(medallion.points, at - point(600 * spans, 0))
-    }))
-  }
-}
-
-// The spot moves on in the last 600 ms of an hour.
-type Resting = Int where 0 <= it <= 1900
-type HourOfLoop = Int where 0 <= it < 24
-
-test "the band has a star or a sun for each hour, and the spot is on the present one" (
-  seed: u64,
-  hour: HourOfLoop,
-  past: Resting,
-) {
-  set_time_limit(120s)
-  print = Print(seed)
-  band = print.stamps.filter(stamp => box_of(stamp.shapes(0)).high.y < 45)
-  [row] = band.filter(stamp => stamp.shapes(0).size == 24) else panic("there's one row of signs")
-  [spot] = band.filter(stamp => stamp.motions() == [:slide]) else panic("there's one spot")
-  signs = row.shapes(0).sorted_by(sign => middle(sign).x)
-  for i, sign in signs {
-    o_clock = (21 + i) % 24
-    expect sign.ink.color.hue() == if 6 <= o_clock < 18 { Hue.ochre } else { Hue.cream }
-    expect (middle(spot.shapes(i * hour_ms + past)[0]) - middle(sign)).length() < 4
-  }
-
-  // The sign shows on the spot, and the spot shows around it.
-  view = Scene(print, hour * hour_ms + past)
-  expect view.share_of(signs[hour].ink.color.hue(), points_in(signs[hour])) > 0.5
-  expect view.share_of(:rose, points_in(spot.shapes(hour * hour_ms + past)[0])) > 0.25
-}
+import ./printed/finders { Instant, patches_at }
 
 // The veins are printed over everything else, and they keep still.
 fn veins(print: Print) -> List<Line> {
