@@ -1,42 +1,10 @@
-// Tests the rules in NOTES.md on the cloth that's printed. Each part is found by how it looks and
-// moves, and times are written out, so that these tests don't follow a slip in the code.
-import ./cloth { Cloth }
-import ./day { Time }
-import ./geometry { Bounds, Line, mix, point }
-import ./layout { Dimensions }
-import ./scene { Scene, box_of, points_between, spread_over, touch }
-import ./svg
-import ./viewer { Print }
-import ./yardage { Repeats }
-import ./printed/finders { Instant, patches_at }
-
-// The veins are printed over everything else, and they keep still.
-fn veins(print: Print) -> List<Line> {
-  last = print.stamps[print.stamps.size - 1]
-  expect last.motions().is_empty() and last.shapes(0).size > 100
-  expect last.shapes(0).all(shape => shape.ink.width is some(width) and 0 < width < 2)
-  last.shapes(0).map(shape => shape.points)
-}
-
-// Where the palms' trunks stand and lean. Even the very same oasis would have other heights on
-// another road, and other fronds from another carver's hand.
-fn trunks(print: Print) -> List<F64> {
-  patches_at(print, 20_000)
-    .filter(patch => patch.cut == :cup)
-    .map(patch => patch.box.low.x)
-    .sorted()
-}
-
-type Bit = Int where 0 <= it < 64
-
-test "every bit of the seed changes all the veins, and the oasis's place" (seed: u64, bit: Bit) {
-  set_time_limit(120s)
-  (one, other) = (Print(seed), Print(seed ^ (u64(1) << bit)))
-  others = veins(other)
-  expect veins(one).all(vein => not others.has(vein))
-
-  expect trunks(one) != trunks(other)
-}
+// A piece of any size is a part of the one endless cloth, and is covered to its edges.
+import ../geometry { Bounds, mix, point }
+import ../layout { Dimensions }
+import ../scene { Scene, box_of, spread_over, touch }
+import ../viewer { Print }
+import ../yardage { Repeats }
+import ./finders { Instant }
 
 // Checks that whatever reaches the piece from another repeat is printed on it.
 fn confirm_covered(print: Print, ms: Int) {
@@ -123,39 +91,5 @@ test "a piece shows the seed's one endless cloth" (
   edges = List.filled_by(400, i => mix(corners[i % 4], corners[(i + 1) % 4], F64(i / 4) / 101))
   for at in edges + spread_over(inside) {
     expect shown.color(at) == endless.color(at - piece.origin)
-  }
-}
-
-// From three until eight in the morning, when the patches travel and the calf turns.
-type Eventful = Int where 3 * 60 <= it <= 8 * 60
-
-test "a still is the moving cloth at that moment" (seed: u64, any_time: Time, busy: Eventful) {
-  set_time_limit(120s)
-  (designed, moving) = (Cloth(seed), Print(seed))
-
-  // The last two are halfway through the calf's turns.
-  for minutes in [any_time.since_midnight, busy, 5 * 60 + 6, 6 * 60 + 31] {
-    still = svg.document(designed, viewer.layout_for(1), Time { since_midnight: minutes })
-    Print.read(still).confirm_still_of(moving, F64((minutes - 21 * 60).floor_mod(24 * 60)) / 24)
-  }
-}
-
-// Unlike cloth.tests, this sees a jump in which shape is on top, or in which impressions are
-// printed.
-test "the printed day ends looking as it began" (seed: u64) {
-  set_time_limit(120s)
-  print = Print(seed)
-  (first, last) = (Scene(print, 0), Scene(print, 60_000))
-
-  // Rounding can move an edge by a tenth.
-  nearby = geometry.line([(0, 0), (0.15, 0), (-0.15, 0), (0, 0.15), (0, -0.15)])
-  for x in 0..1800 by 200 {
-    for y in 0..1200 by 200 {
-      corner = point(F64(x), F64(y))
-      for at in points_between(corner, corner + point(200, 200)) {
-        color = last.color(at)
-        expect nearby.any(off => first.color(at + off) == color)
-      }
-    }
   }
 }
