@@ -6,49 +6,29 @@ import ./colorways { Colorway }
 import ./day { Time }
 import ./figure { Figure, Paint }
 import ./geometry { Line, Point, point, tenths, units }
-import ./layout { Layout, usual_size }
+import ./layout { Layout }
 import ./motion { Track }
+import ./pasting { no_page_rules, no_transitions, own_trim }
+import ./yardage { Stamp }
 
 // Given a time, it writes a still. A colorway that's `named` takes the place of the cloth's own.
 pub fn document(cloth: Cloth, layout: Layout, at: Time? = none, named: Colorway? = none) -> Text {
   colorway = named else cloth.colorway
-  (width, height) = (layout.extent().x, layout.extent().y)
-  unit = layout.size.unit.suffix
-  size = "width='{layout.size.width}{unit}' height='{layout.size.height}{unit}'"
-
-  // Cloths that are pasted into one page share its ids, so each piece has its own prefix for them.
-  var prefix = "dunes{cloth.seed}x{layout.repeats}"
-  if layout.size != usual_size { prefix.add("-{layout.size}") }
-  if at is some(time) { prefix.add("-at{time.since_midnight}") }
-  if colorway != cloth.colorway { prefix.add("-{colorway.name}") }
-
-  // Stamps run past the edges, where a frame of another shape would show them, so the piece is
-  // clipped. The cotton runs past too, or its own soft edge would leave a hairline between tiles.
-  ground = "x='{-width}' y='{-height}' width='{3 * width}' height='{3 * height}'"
-
-  // Two copies on a page both get the first one's clipPath, which stops working if that copy is
-  // hidden. So a style makes the same trim with no id. The clipPath is for viewers that ignore it.
-  trim = "clip-path='url(#{prefix})' style='clip-path:inset(0) view-box'"
+  prefix = pasting.id_prefix(cloth, layout, at, colorway)
   var out = """
-    <svg xmlns='http://www.w3.org/2000/svg' {size} viewBox='0 0 {width} {height}'>
+    <svg xmlns='http://www.w3.org/2000/svg' {frame(layout)}>
     <title>An Hour Behind the Dunes, no. {cloth.seed}</title>
-    <clipPath id='{prefix}'><rect width='{width}' height='{height}'/></clipPath>
-    <g {trim}>
-    <rect {ground} fill='#{colorway.color(:cotton)}'/>
+    {trim(layout, prefix)}
+    <g clip-path='url(#{prefix})' {own_trim}>
+    {cotton(layout, colorway)}
     <g stroke-linecap='round' stroke-linejoin='round'{placement(cloth, layout)}>
 
     """
 
-  // A page's selectors see no <svg> around what a <use> shows, so a reset that spares SVG goes by
-  // the <symbol>. That mustn't clip its stamp, and its style keeps the page's rules off it.
-  neutral = "overflow='visible' style='all:unset!important'"
   for i, stamp in cloth.stamps {
     id = "{prefix}s{i}"
-    drawn = if at is some(time) { stamp.figure.frozen(time.into_loop()) } else { stamp.figure }
-    out.add("<defs><symbol id='{id}' {neutral}>{element(drawn, colorway)}</symbol></defs>\n")
-    for (x, y) in stamp.offsets(layout.window()) {
-      out.add("<use href='#{id}' x='{x * tenths}' y='{y * tenths}'/>\n")
-    }
+    add_definition(edit out, id, stamp, at, colorway)
+    add_impressions(edit out, id, stamp, layout)
   }
 
   out + "</g>\n</g>\n</svg>\n"
@@ -58,7 +38,27 @@ pub proof fn own_colorway_changes_nothing(cloth: Cloth, layout: Layout, at: Time
   claim document(cloth, layout, at, cloth.colorway) == document(cloth, layout, at)
 }
 
-// Centers the block. The view box can't do that, since the trim's style needs it to start at 0.
+// The piece's size in the user's unit, and then on the cloth.
+fn frame(layout: Layout) -> Text {
+  (size, extent) = (layout.size, layout.extent())
+  "width='{size.width}{size.unit.suffix}' height='{size.height}{size.unit.suffix}' "
+    + "viewBox='0 0 {extent.x} {extent.y}'"
+}
+
+// Stamps run past the edges, where a frame of another shape would show them, so they're trimmed.
+fn trim(layout: Layout, id: Str) -> Text {
+  extent = layout.extent()
+  "<clipPath id='{id}'><rect width='{extent.x}' height='{extent.y}'/></clipPath>"
+}
+
+// The cotton runs past the trim too, or its own soft edge would leave a hairline between tiles.
+fn cotton(layout: Layout, colorway: Colorway) -> Text {
+  extent = layout.extent()
+  "<rect x='{-extent.x}' y='{-extent.y}' width='{3 * extent.x}' height='{3 * extent.y}' "
+    + "fill='#{colorway.color(:cotton)}'/>"
+}
+
+// Centers the block. The view box can't do that, since `own_trim` needs it to start at 0.
 fn placement(cloth: Cloth, layout: Layout) -> Text {
   margin = layout.margin()
   if cloth.is_mirrored {
@@ -70,9 +70,23 @@ fn placement(cloth: Cloth, layout: Layout) -> Text {
   }
 }
 
-// A page's rule such as `* { transition-duration: 1ms }` would start a transition at each frame of
-// an animation, which then lags and stutters. `initial` costs Chromium less per frame than `none`.
-const no_transitions = "style='transition:initial!important'"
+// Writes a stamp's figure once, frozen if it's for a still. A <symbol> would clip it by default.
+fn add_definition(edit out: Text, id: Str, stamp: Stamp, at: Time?, colorway: Colorway) {
+  out.add("<defs><symbol id='{id}' overflow='visible' {no_page_rules}>")
+  out.add(match at {
+    some(time) => element(stamp.figure.frozen(time.into_loop()), colorway)
+    none => element(stamp.figure, colorway)
+  })
+
+  out.add("</symbol></defs>\n")
+}
+
+// Prints a stamp wherever it shows on the piece.
+fn add_impressions(edit out: Text, id: Str, stamp: Stamp, layout: Layout) {
+  for (x, y) in stamp.offsets(layout.window()) {
+    out.add("<use href='#{id}' x='{x * tenths}' y='{y * tenths}'/>\n")
+  }
+}
 
 fn element(figure: Figure, colorway: Colorway) -> Text {
   match figure {

@@ -3,7 +3,7 @@ import ./geometry { line }
 import ./layout { Dimensions }
 import ./motion { Keyframe }
 import ./viewer
-import ./yardage { Repeats, Stamp }
+import ./yardage { Repeats }
 
 test "rounding doesn't build up along a path" {
   expect path(line([(1, 2), (1.04, 2), (1.08, 2), (1.12, -1)])) == "M10 20l0 0 1 0 0 -30"
