@@ -1,8 +1,14 @@
-import server/scenarios { CommandResult, read_file, run_command, write_file }
+// Tests the command line, by running the whole program. pinned.tests has the checksums.
+import server/scenarios { CommandResult, main_host, read_file, run_command, write_file }
 import ./geometry { point }
 import ./viewer { Print }
 
 pub fn with_tool(scene: fn()) { scenarios.run(main, autostart: false, scene) }
+
+pub fn saved(arguments: Str) -> Text {
+  expect run_command("{arguments} --out piece.svg") == CommandResult {}
+  read_file("piece.svg") else panic("nothing was saved")
+}
 
 test "prints a cloth, or saves the same one" with scenarios {
   with_tool(() => {
@@ -15,98 +21,20 @@ test "prints a cloth, or saves the same one" with scenarios {
   })
 }
 
-test "refuses a wrong command line" with scenarios {
+test "says so when it can't save" with scenarios {
   with_tool(() => {
-    for arguments in ["--seed -1", "--seed sand", "-s 18446744073709551616", "-r 0", "-r 17", "x"] {
-      refused = run_command(arguments)
-      expect refused.exit_code == 2 and refused.stdout == "" and refused.stderr != ""
+    expect run_command("--out nowhere/cloth.svg") == CommandResult {
+      exit_code: 1,
+      stderr: "dunes: \"nowhere/cloth.svg\": no such file or folder\n",
     }
   })
 }
 
-test "refuses a wrong value by its option's name, and touches no file" with scenarios {
+test "the seed is 1 unless another is given" with scenarios {
   with_tool(() => {
-    write_file("kept.svg", "as it was")
-    for (option, rest) in [
-      ("--size", "1080x1921 --repeats 6"),
-      ("--size", "1920x0"),
-      ("--size", "20001x20000"),
-      ("--size", "20000x1mm"),
-      ("--size", "1200x800px"),
-      ("--size", "-1200x800"),
-      ("--size", ""),
-      ("--at", "24:00"),
-      ("--at", "5:3"),
-      ("--at", "dawn --size 1920x1080"),
-      ("--at", ""),
-    ] {
-      for out in ["", "--out kept.svg", "--out new.svg"] {
-        refused = run_command("{out} {option} {rest}")
-        expect refused.exit_code == 2 and refused.stdout == "" and refused.stderr.contains(option)
-      }
-    }
-
-    expect read_file("kept.svg") == "as it was" and read_file("new.svg") is none
+    expect run_command("") == run_command("-s 1")
+    expect run_command("-s 18446744073709551615").stdout.contains("no. 18446744073709551615<")
   })
-}
-
-test "refuses an option that's given twice, by its name, and touches no file" with scenarios {
-  with_tool(() => {
-    for (arguments, option) in [
-      ("--at 24:00 --at 5:30", "--at"),
-      ("--seed bad --seed 1", "--seed"),
-      ("-s 7 --seed 7", "--seed"),
-      ("--size 300x200 --size 600x400", "--size"),
-      ("--colorway kola --colorway lagoon", "--colorway"),
-      ("--colorway sunset --colorway kola", "--colorway"),
-      ("--colorway kola --colorway sunset", "--colorway"),
-      ("--out a.svg --out b.svg", "--out"),
-    ] {
-      expect run_command(arguments) == given_twice(option)
-    }
-
-    expect read_file("a.svg") is none and read_file("b.svg") is none
-  })
-}
-
-fn given_twice(option: Str) -> CommandResult {
-  CommandResult { exit_code: 2, stderr: "dunes: {option} was given twice (see --help)\n" }
-}
-
-// Each option that takes a value, with its letter if it has one, and a value that it accepts.
-const valued = [
-  ("--seed", "s", "7"),
-  ("--colorway", "", "kola"),
-  ("--repeats", "r", "2"),
-  ("--size", "", "300x200"),
-  ("--at", "", "oasis"),
-  ("--out", "o", "kept.svg"),
-]
-
-test "no option can be given twice, in any two spellings, even with the same value" with scenarios {
-  with_tool(() => {
-    write_file("kept.svg", "as it was")
-    expect run_command("--help").stdout.lines().count(line => line.contains(" --"))
-      == valued.size + 1
-    for (option, letter, value) in valued {
-      var spellings: List<Text> = ["{option} {value}", "{option}={value}"]
-      if letter != "" { spellings += ["-{letter} {value}", "-{letter}{value}"] }
-      other = if option == "--out" { "--seed 7" } else { "--out kept.svg" }
-      for first in spellings {
-        for second in spellings {
-          expect run_command("{first} {second}") == given_twice(option)
-          expect run_command("{first} {other} {second}") == given_twice(option)
-        }
-      }
-    }
-
-    expect read_file("kept.svg") == "as it was"
-  })
-}
-
-pub fn saved(arguments: Str) -> Text {
-  expect run_command("{arguments} --out piece.svg") == CommandResult {}
-  read_file("piece.svg") else panic("nothing was saved")
 }
 
 // Checks the piece's size, its repeat's width and the cloth beside and above its block.
@@ -176,60 +104,123 @@ test "naming a seed's own colorway changes nothing" with scenarios {
   })
 }
 
-test "refuses any other colorway, lists the five and touches no file" with scenarios {
+const help = """
+  usage: dunes [options]
+  Prints An Hour Behind the Dunes, a looping wax-print cloth, as an SVG that's animated or still.
+    -s, --seed N     which cloth to make (1 by default)
+    --colorway NAME  use this colorway instead of the seed's own (one of market, kola, lagoon, hibiscus, harmattan)
+    -r, --repeats N  center a block of N by N repeats, as large as fits (1 to 16) (1 by default)
+    --size WxH       W by H pixels, or millimeters as WxHmm: each 1 to 20000, and 16 repeats at most (1200x800 by default)
+    --at TIME        make a still of this time on the cloth's clock: 0:00 to 23:59, or oasis for 5:30
+    -o, --out FILE   save to this file instead of printing
+    -h, --help
+
+  """
+
+test "the help explains every option" with scenarios {
   with_tool(() => {
-    write_file("kept.svg", "as it was")
-    for value in [
-      "sunset",
-      "Market",
-      "lag",
-      "KOLA",
-      "kolas",
-      "kola,lagoon",
-      "2",
-      "-kola",
-      "",
+    expect run_command("--help") == CommandResult { stdout: help }
+  })
+}
+
+fn all_files() -> Map<Text, List<u8>> { main_host().edit_disk(disk => copy disk.files) }
+
+// Checks that a line exits with 2 and this message, prints nothing and touches no file.
+fn confirm_refused(arguments: Str, message: Str) {
+  write_file("kept.svg", "as it was")
+  before = all_files()
+  expect run_command(arguments)
+    == CommandResult { exit_code: 2, stderr: "dunes: {message} (see --help)\n" }
+  expect all_files() == before
+}
+
+// Tries a line as it is, and then saving to a file that's there and to one that isn't.
+fn confirm_refused_with_any_out(arguments: Str, message: Str) {
+  for out in ["", "--out kept.svg", "--out new.svg"] {
+    confirm_refused("{out} {arguments}", message)
+  }
+}
+
+test "refuses a wrong option or value, and says what's wrong" with scenarios {
+  not_a_size = "--size must be WxH or WxHmm, in whole numbers from 1 to 20000"
+  too_many_repeats = "--size would be more than 16 repeats across or down"
+  not_a_time = "--at must be H:MM or HH:MM, from 0:00 to 23:59, or oasis"
+  with_tool(() => {
+    for (arguments, message) in [
+      ("x", "it doesn't take any operands"),
+      ("--dyes red", "unknown option --dyes"),
+      ("--seed -1", "--seed is out of range"),
+      ("--seed 18446744073709551616", "--seed is out of range"),
+      ("-s 18446744073709551616", "--seed is out of range"),
+      ("--seed sand", "--seed has to be an integer"),
+      ("-r 0", "--repeats must be 1 to 16"),
+      ("-r 17", "--repeats must be 1 to 16"),
+      ("--repeats 17", "--repeats must be 1 to 16"),
+      ("--size 1080x1921 --repeats 6", too_many_repeats),
+      ("--size 20000x1mm", too_many_repeats),
+      ("--size 1920x0", not_a_size),
+      ("--size 20001x20000", not_a_size),
+      ("--size 1200x800px", not_a_size),
+      ("--size -1200x800", not_a_size),
+      ("--size", "--size needs a value after it: WxH"),
+      ("--at 24:00", not_a_time),
+      ("--at 5:3", not_a_time),
+      ("--at dawn --size 1920x1080", not_a_time),
+      ("--at", "--at needs a value after it: TIME"),
     ] {
-      for out in ["", "--out kept.svg", "--out new.svg"] {
-        expect run_command("{out} --colorway {value}") == CommandResult {
-          exit_code: 2,
-          stderr: "dunes: --colorway has to be one of market, kola, lagoon, hibiscus, harmattan "
-            + "(see --help)\n",
+      confirm_refused_with_any_out(arguments, message)
+    }
+  })
+}
+
+test "refuses any other colorway, and lists the five" with scenarios {
+  message = "--colorway has to be one of market, kola, lagoon, hibiscus, harmattan"
+  with_tool(() => {
+    for value in ["sunset", "Market", "lag", "KOLA", "kolas", "kola,lagoon", "2", "-kola", ""] {
+      confirm_refused_with_any_out("--colorway {value}", message)
+    }
+  })
+}
+
+// Each option that takes a value, with its letter if it has one, and a value that it accepts.
+const valued = [
+  ("--seed", "s", "7"),
+  ("--colorway", "", "kola"),
+  ("--repeats", "r", "2"),
+  ("--size", "", "300x200"),
+  ("--at", "", "oasis"),
+  ("--out", "o", "kept.svg"),
+]
+
+test "refuses an option that's given twice, in any two spellings and with any values"
+    with scenarios {
+  // The help's other option is --help.
+  expect help.lines().count(line => line.contains(" --")) == valued.size + 1
+
+  with_tool(() => {
+    for (option, letter, value) in valued {
+      var spellings: List<Text> = ["{option} {value}", "{option}={value}"]
+      if letter != "" { spellings += ["-{letter} {value}", "-{letter}{value}"] }
+      other = if option == "--out" { "--seed 7" } else { "--out kept.svg" }
+      for first in spellings {
+        for second in spellings {
+          confirm_refused("{first} {second}", "{option} was given twice")
+          confirm_refused("{first} {other} {second}", "{option} was given twice")
         }
       }
     }
 
-    expect read_file("kept.svg") == "as it was" and read_file("new.svg") is none
-  })
-}
-
-test "the help lists the colorways, and doesn't offer to take several" with scenarios {
-  with_tool(() => {
-    help = run_command("--help").stdout
-    expect help.contains("--colorway NAME") and lenders.all(((name, _)) => help.contains(name))
-    expect not help.contains("repeated") and not help.contains("last")
-  })
-}
-
-test "the help explains sizes and stills" with scenarios {
-  with_tool(() => {
-    help = run_command("--help").stdout
-    expect ["--size WxH", "mm", "1200x800", "--at TIME", "oasis"].all(word => help.contains(word))
-  })
-}
-
-test "says so when it can't save" with scenarios {
-  with_tool(() => {
-    expect run_command("--out nowhere/cloth.svg") == CommandResult {
-      exit_code: 1,
-      stderr: "dunes: \"nowhere/cloth.svg\": no such file or folder\n",
+    // Here the values differ, and one of them may be wrong.
+    for (option, first, second) in [
+      ("--at", "24:00", "5:30"),
+      ("--seed", "bad", "1"),
+      ("--size", "300x200", "600x400"),
+      ("--colorway", "kola", "lagoon"),
+      ("--colorway", "sunset", "kola"),
+      ("--colorway", "kola", "sunset"),
+      ("--out", "a.svg", "b.svg"),
+    ] {
+      confirm_refused("{option} {first} {option} {second}", "{option} was given twice")
     }
-  })
-}
-
-test "the seed is 1 unless another is given" with scenarios {
-  with_tool(() => {
-    expect run_command("") == run_command("-s 1")
-    expect run_command("-s 18446744073709551615").stdout.contains("no. 18446744073709551615<")
   })
 }
