@@ -171,7 +171,11 @@ fn travel(from: Line, to: Line) -> F64 {
 
 // The calf looks round as the oasis's hour strikes, and keeps looking while it comes apart.
 fn glance<T: Copy>(ahead: T, back: T) -> Track<T> {
+  // The loop opens at 21:00, and a minute takes 1000 / 24 ms. So the calf faces ahead until 5:00
+  // (20_000), and again from 6:46 (24_416, rounded down) until the loop ends.
   claim result.holds(ahead, 0, 20_000) and result.holds(ahead, 24_416, 60_000)
+
+  // It looks back from just before 5:15 (20_600) until 6:21 (23_375).
   claim result.holds(back, 20_600, 23_375)
 
   (whole, dawn) = (day.oasis_hour * day.hour_ms, day.dawn * day.hour_ms)

@@ -32,6 +32,9 @@ pub fn muster(edit rng: Rng, road: Road) -> List<Camel> {
   rng.shuffle(edit loads)
   for i in 0..bearers {
     start += if i == 0 { rng.between(25, 27) } else { rng.between(29, 32) }
+
+    // There are four bearers and three of everything. The leader has the first bearer's dyes, so
+    // `i / 3` gives it the second one's load, and no two are dressed alike.
     role = camel.Role.bearer(loads[(i + i / 3) % 3], dyes[i % 3], dyes[(i + 1) % 3])
     camels.push(Camel { walker: Walker { gait: :plod, start }, role })
   }

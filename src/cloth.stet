@@ -17,6 +17,9 @@ import ./yardage { Stamp }
 // The stamps are printed in order, each over the ones before.
 pub data Cloth { seed: u64, colorway: Colorway, is_mirrored: Bool, stamps: List<Stamp> }
 
+// The order of the random draws is fixed for good, here and in all that takes `rng`. A seed has to
+// give the same cloth in every version, and adding, dropping or moving a draw changes every one
+// after it. So does reordering a list that's picked from. Draw anything new after the veins.
 pub fn Cloth.new(seed: u64) -> Cloth {
   var rng = random.new(seed)
   colorway = chance.pick(edit rng, Colorway.all)

@@ -1,4 +1,5 @@
 // The cloth's day. Times are milliseconds since the loop began, and hours are counted from there.
+// Claims and tests write such times out as numbers, so that they don't follow a slip made here.
 
 pub const hours = 24
 pub const hour_ms = 2500

@@ -82,12 +82,15 @@ pub fn Drift.sand(self) -> Track<Point> {
 // A wash of color slides after the sand all day. Only in the oasis's hour does it fit exactly.
 pub fn Drift.wash(self) -> Track<Point> {
   claim never panics
+
+  // Hours count from 21:00, so 8 and 9 are 5:00 and 6:00. On every other hour it's an hour behind.
   claim every hour in 0..=day.hours {
     if hour != 8 and hour != 9 {
       result.reaches(@sand_at(hour - 1) + @slip, hour * day.hour_ms)
     }
   }
 
+  // From 5:00 (20_000 ms) until 6:00 (22_500), it stands where the sand is at 5:00.
   claim result.holds(@sand_at(8), 20_000, 22_500)
 
   var frames = List.filled_by(day.hours + 1, hour => {

@@ -130,6 +130,8 @@ fn Building.elevation(self, edit rng: Rng) -> Elevation {
     }
   }
 
+  // The three spans of dunes share the bricks evenly, so the last tower gets up to two more, to
+  // make a multiple of three.
   drawn.towers[5] += (-drawn.towers.sum()).floor_mod(3)
   drawn
 }

@@ -83,13 +83,14 @@ fn Patch.journey(self) -> Journey {
 
 fn Patch.route(self) -> Track<Point> {
   // It's an hour behind its outline until three at night, and again from eight in the morning.
+  // Hours count from 21:00, so those are 6 and 11.
   claim every hour in 0..=day.hours {
     if hour <= 6 or hour >= 11 {
       result.reaches(@home.at + (@drift.sand_at(hour - 1) + @drift.slip), hour * day.hour_ms)
     }
   }
 
-  // It stands in the oasis from five until six.
+  // It stands in the oasis from five (20_000 ms) until six (22_500).
   claim result.holds(@place.at, 20_000, 22_500)
 
   journey = @journey()
@@ -106,6 +107,8 @@ fn Patch.route(self) -> Track<Point> {
 
 // A patch turns only on its journeys, and by the shorter way.
 fn Patch.bearing(self) -> Track<F64> {
+  // It has its home's angle until three at night (15_000 ms) and from eight (27_500), and it
+  // doesn't turn from five (20_000) until six (22_500).
   claim result.holds(@home.angle, 0, 15_000) and result.holds(@home.angle, 27_500, 60_000)
   claim result.holds(result.frames[2].value, 20_000, 22_500)
 
