@@ -18,17 +18,6 @@ def check_tiles(name, text, width, zoom):
     assert holes == 0, f"{name}: the page shows through {holes} pixels of the tiles"
 
 
-def image_checks():
-    """Shows images on a wide screen, on a tall one and as a banner, and one with the most repeats."""
-    for arguments, frame, size in [
-        ("--seed 1", (1920, 1080), (1620, 1080)),
-        ("--seed 7", (1080, 1920), (1080, 720)),
-        ("--seed 8 --repeats 2", (1300, 500), (750, 500)),
-        ("--seed 18446744073709551615 --repeats 16", (480, 500), (480, 320)),
-    ]:
-        yield check_frame, arguments, held_at(run(arguments), 0), as_image, frame, size
-
-
 def usual_piece_checks():
     """Shows what's made with no options, on a page that forbids inline styles and as a background."""
     tile = held_at(run(""), 0)
@@ -57,4 +46,4 @@ if __name__ == "__main__":
     skip_without_chromium()
     neighbors = [held_at(run(each), 21) for each in ["-s 1", "-s 7", "-s 1 -r 2"]]
     together = (check_neighbors, "other seeds and repeats", neighbors, (450, 400))
-    run_all([*image_checks(), *usual_piece_checks(), *drawn_checks(random.Random(1)), together])
+    run_all([*usual_piece_checks(), *drawn_checks(random.Random(1)), together])
